@@ -1,0 +1,62 @@
+// One installment of a response. It's framed as one line of JSON.
+import json
+import ./exact_json
+import ./fragment { Fragment, Id }
+
+// Milliseconds since the request.
+pub type Time = Int where it >= 0
+
+pub type Event =
+  | value(Fragment)  // settles a placeholder for a value
+  | add(Fragment)    // adds an item to a list, and leaves it open
+  | end              // settles a list
+  | error(Text)      // settles either kind
+
+pub data Chunk { at: Time, id: Id, event: Event }
+
+// The whole response is a placeholder too, which is open from the start.
+pub const root_id = 0
+
+// How deep a stream may nest, so that walking it can't overflow the stack. Each list, object,
+// section and placeholder is a level.
+pub const max_stream_depth = 5000
+
+pub fn parse(line: [u8]) -> Chunk {
+  document = exact_json.parse(line, max_stream_depth)
+  root = document.root()
+  root.deny_unknown_names(["at", "id", "value", "add", "end", "error"])
+  at = root.at("at").int(min: 0)
+  id = root.at("id").int(min: 0)
+  if root.entries().count() != 3 {
+    fail root.error("a chunk has exactly one of value, add, end and error")
+  }
+
+  Chunk { at, id, event: read_event(root) }
+}
+
+fn read_event(root: json.Node) -> Event {
+  if root.get("value") is some(value) { return :value(fragment.read(value)) }
+  if root.get("add") is some(item) { return :add(fragment.read(item)) }
+  if root.get("error") is some(message) { return :error(message.text()) }
+  if not root.at("end").bool() { fail root.at("end").error("must be true") }
+  :end
+}
+
+// Returns the chunk's line, with its newline.
+pub fn Chunk.line(self) -> Text {
+  var out = "\{\"at\":{@at},\"id\":{@id},"
+  match @event {
+    :value(value) => {
+      out.add(`"value":`)
+      value.write(edit out)
+    }
+    :add(item) => {
+      out.add(`"add":`)
+      item.write(edit out)
+    }
+    :end => out.add(`"end":true`)
+    :error(message) => out.add(`"error":` + json.quote(message))
+  }
+
+  out + "}\n"
+}

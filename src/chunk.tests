@@ -1,0 +1,31 @@
+test "each kind of chunk is written as it was read" {
+  line = each(
+    `{"at":0,"id":0,"value":{"feed":{"$list":1}}}`,
+    `{"at":0,"id":0,"value":null}`,
+    `{"at":80,"id":1,"add":null}`,
+    `{"at":80,"id":1,"end":true}`,
+    `{"at":9223372036854775807,"id":2,"error":"timed out"}`,
+  )
+  expect parse(line).line() == "{line}\n"
+}
+
+test "no message breaks out of its frame" (at: Time, id: Id, message: Text) {
+  sent = Chunk { at, id, event: :error(message + "\n") }
+  expect sent.line().count("\n") == 1
+  expect parse(sent.line()) == sent
+}
+
+test "a malformed chunk is refused" {
+  line = each(
+    `[]`,
+    `{"at":0,"id":0}`,
+    `{"at":0,"value":1,"end":true}`,
+    `{"at":-1,"id":0,"value":1}`,
+    `{"at":0,"id":0,"value":1,"error":"x"}`,
+    `{"at":0,"id":0,"end":false}`,
+    `{"at":0,"id":0,"error":null}`,
+    `{"at":0,"id":0,"valeu":1}`,
+    `{"at":0,"id":0,"value":12`,
+  )
+  expect parse(line) fails json.Error { .. }
+}
