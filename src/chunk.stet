@@ -60,3 +60,12 @@ pub fn Chunk.line(self) -> Text {
 
   out + "}\n"
 }
+
+pub fn Event.settles(self) -> Bool { self is not :add(_) }
+
+pub spec fn Event.has_placeholder(self, id: Id) -> Bool {
+  match self {
+    :value(content) | :add(content) => content.has_placeholder(id)
+    :end | :error(_) => false
+  }
+}

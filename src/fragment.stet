@@ -95,3 +95,45 @@ pub fn Shape.write<T>(self, children: [T], edit out: Text, write_child: fn(T, ed
 
   out.push(if self is :list { ']' } else { '}' })
 }
+
+// A placeholder in a fragment, which has `depth` levels around it.
+pub data Mention { kind: Kind, id: Id, depth: Size }
+
+pub fn Fragment.mentions(self) -> List<Mention> {
+  var found = List<Mention>()
+  @find_mentions(0, edit found)
+  found
+}
+
+fn Fragment.find_mentions(self, depth: Size, edit found: List<Mention>) {
+  claim every id: Id {
+    found.any(mention => mention.id == id)
+      == ((old found).any(mention => mention.id == id) or @has_placeholder(id))
+  }
+
+  match self {
+    :scalar(_) => {}
+    :group(_, children) => for child in children { child.find_mentions(depth + 1, edit found) }
+    :section(_, inner) => inner.find_mentions(depth + 1, edit found)
+    :placeholder(kind, id) => found.push(Mention { kind, id, depth })
+  }
+}
+
+pub spec fn Fragment.has_placeholder(self, id: Id) -> Bool {
+  match self {
+    :scalar(_) => false
+    :group(_, children) => any child in children { child.has_placeholder(id) }
+    :section(_, inner) => inner.has_placeholder(id)
+    :placeholder(_, own_id) => own_id == id
+  }
+}
+
+// Each list, object, section and placeholder counts as a level.
+pub fn Fragment.levels(self) -> Size {
+  match self {
+    :scalar(_) => 0
+    :group(_, children) => 1 + (children.map(child => child.levels()).max() else 0)
+    :section(_, inner) => 1 + inner.levels()
+    :placeholder(_, _) => 1
+  }
+}

@@ -1,0 +1,186 @@
+// Takes in a stream's chunks, and refuses any that breaks the stream's rules.
+import ./chunk { Chunk, Event, Time, max_stream_depth, root_id }
+import ./fragment { Id, Kind }
+
+// `position` is how many chunks came before this one.
+pub data Arrival { position: Size, at: Time, event: Event }
+
+// A placeholder and what has arrived for it. `parent` is the placeholder whose chunk introduced it,
+// and `depth` is how many levels are around its content.
+pub data Slot { kind: Kind, parent: Id?, depth: Size, arrivals: List<Arrival> = [] }
+
+pub fn Slot.is_settled(self) -> Bool { @arrivals.last() is some(last) and last.event.settles() }
+
+pub type Assembly {
+  pub readonly slots: Map<Id, Slot>,
+  pub readonly chunk_count: Size = 0,
+  pub readonly now: Time = 0,
+}
+  // Nothing ever follows the chunk that settles a placeholder.
+  claim every _, slot in @slots {
+    every index in 0..slot.arrivals.size - 1 { slot.arrivals[index].event is :add(_) }
+  }
+  // A placeholder only contains deeper ones, which is why there can be no circle.
+  claim every outer: Id {
+    every inner: Id {
+      if contains(@slots, outer, inner) {
+        @slots.has(inner) and @slots[outer].depth < @slots[inner].depth
+      }
+    }
+  }
+
+pub type Refusal =
+  | out_of_order(previous: Time)
+  | unknown(Id)
+  | already_settled(Id)
+  | wrong_kind(Id, Kind)
+  | circular(List<Id>)
+  | reused(Id)
+  | too_deep
+
+pub fn Refusal.message(self) -> Text {
+  match self {
+    :out_of_order(previous) => "its time is before the previous chunk's, which is {previous} ms"
+    :unknown(id) => "no earlier chunk has placeholder #{id} in it"
+    :already_settled(id) => "placeholder #{id} is already settled"
+    :wrong_kind(id, :value) => "placeholder #{id} is a $wait, so it takes a value or an error"
+    :wrong_kind(id, :list) => "placeholder #{id} is a $list, so it takes add, end or an error"
+    :circular(ids) => "circular reference: " + ids.map(id => "#{id}").join(" -> ")
+    :reused(id) => "placeholder #{id} already stands in another place"
+    :too_deep => "the response is nested more than {max_stream_depth} levels deep"
+  }
+}
+
+pub fn Assembly.new() -> Assembly {
+  var slots = Map<Id, Slot>()
+  slots[root_id] = Slot { kind: :value, parent: none, depth: 0 }
+  Assembly { slots }
+}
+
+pub fn Assembly.accept(edit self, take chunk: Chunk) {
+  claim if (old @slots).get(old chunk.id) is some(slot) and slot.is_settled() { fails }
+  claim if fails { identical(self, old self) }
+
+  // What has arrived stays as it is, and the chunk goes to its own placeholder.
+  claim if succeeds {
+    every id, slot in old @slots {
+      @slots.has(id)
+        and @slots[id].arrivals
+          == if id == old chunk.id {
+            slot.arrivals
+              + [Arrival { position: old @chunk_count, at: old chunk.at, event: old chunk.event }]
+          } else {
+            slot.arrivals
+          }
+    }
+  }
+
+  if chunk.at < @now { fail Refusal.out_of_order(@now) }
+  target = @slots.get(chunk.id) else fail Refusal.unknown(chunk.id)
+  if target.is_settled() { fail Refusal.already_settled(chunk.id) }
+  if not takes(target.kind, chunk.event) { fail Refusal.wrong_kind(chunk.id, target.kind) }
+
+  put_all(edit @slots, @new_slots(chunk))
+  @slots[chunk.id].arrivals.push(Arrival {
+    position: @chunk_count,
+    at: chunk.at,
+    event: take chunk.event,
+  })
+
+  @chunk_count += 1
+  @now = chunk.at
+}
+
+fn put_all(edit slots: Map<Id, Slot>, added: Map<Id, Slot>) {
+  claim every id: Id {
+    slots.get(id) == if added.has(id) { added.get(id) } else { (old slots).get(id) }
+  }
+
+  for id, slot in added { slots[id] = slot }
+}
+
+table takes(kind: Kind, event: Event) -> Bool {
+  _      | :error(_)       => true
+  :value | :value(_)       => true
+  :list  | :add(_) or :end => true
+  _      | _               => false
+}
+
+// Returns an empty slot for each placeholder in the chunk, all of which have to be new.
+fn Assembly.new_slots(self, chunk: Chunk) -> Map<Id, Slot> {
+  require @slots.has(chunk.id)
+  claim if succeeds {
+    every id, slot in result {
+      not @slots.has(id) and slot.arrivals.is_empty() and slot.depth > @slots[chunk.id].depth
+    }
+  }
+
+  claim if succeeds {
+    every id: Id {
+      if chunk.event.has_placeholder(id) { result.has(id) }
+    }
+  }
+
+  var slots = Map<Id, Slot>()
+  content = match chunk.event {
+    :value(carried) | :add(carried) => carried
+    :end | :error(_) => return slots
+  }
+
+  depth = @slots[chunk.id].depth
+  if depth + content.levels() > max_stream_depth { fail Refusal.too_deep }
+
+  for mention in content.mentions() {
+    if @slots.has(mention.id) or slots.has(mention.id) {
+      fail @second_mention(chunk.id, mention.id)
+    }
+
+    slots[mention.id] = Slot {
+      kind: mention.kind,
+      parent: chunk.id,
+      depth: depth + mention.depth + 1,
+    }
+  }
+
+  slots
+}
+
+// Says what's wrong with a chunk for `holder` that mentions a placeholder which is already in use.
+fn Assembly.second_mention(self, holder: Id, mentioned: Id) -> Refusal {
+  var chain: List<Id> = [mentioned], next: Id? = holder
+  while next is some(id) {
+    chain.push(id)
+    if id == mentioned { return :circular(chain.reversed()) }
+    next = @slots[id].parent
+  }
+
+  :reused(mentioned)
+}
+
+pub fn Assembly.open_count(self) -> Size { @slots.count((_, slot) => not slot.is_settled()) }
+
+// Whether a chunk for `outer` has the placeholder `inner` in it.
+pub spec fn contains(slots: Map<Id, Slot>, outer: Id, inner: Id) -> Bool {
+  slots.has(outer) and any arrival in slots[outer].arrivals { arrival.event.has_placeholder(inner) }
+}
+
+// Whether each of the placeholders contains the next.
+pub spec fn is_chain(slots: Map<Id, Slot>, ids: [Id]) -> Bool {
+  ids.size >= 2 and every index in 1..ids.size { contains(slots, ids[index - 1], ids[index]) }
+}
+
+pub proof fn no_placeholder_contains_itself(assembly: Assembly, ids: [Id]) {
+  require is_chain(assembly.slots, ids)
+  claim ids[0] != ids[ids.size - 1]
+
+  chain_goes_deeper(assembly, ids)
+}
+
+proof fn chain_goes_deeper(assembly: Assembly, ids: [Id]) {
+  require is_chain(assembly.slots, ids)
+  claim assembly.slots.get(ids[0]) is some(first)
+    and assembly.slots.get(ids[ids.size - 1]) is some(last)
+    and first.depth < last.depth
+
+  if ids.size > 2 { chain_goes_deeper(assembly, ids[..ids.size - 1]) }
+}
