@@ -1,8 +1,4 @@
-fn assembled(lines: [Str]) -> Assembly {
-  var assembly = Assembly()
-  for line in lines { assembly.accept(chunk.parse(line)) }
-  assembly
-}
+import ./helpers { assembled }
 
 const shell = `{"at":0,"id":0,"value":{"user":{"$wait":1},"feed":{"$list":2}}}`
 

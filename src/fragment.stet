@@ -75,6 +75,11 @@ pub fn Fragment.write(self, edit out: Text) {
   }
 }
 
+// Returns a member's name, or an item's index as text.
+pub fn Shape.child_name(self, index: Size) -> Text {
+  if self is :object(names) { names[index] } else { "{index}" }
+}
+
 fn Shape.escaped(self) -> Shape {
   :object(names) = self else return :list
   :object(names.map(name => if name.starts_with("$") { "${name}" } else { name }))
