@@ -1,0 +1,45 @@
+// Reads a whole stream, and keeps the response as it stood at a chosen point.
+import ./assembly { Assembly }
+import ./chunk { Chunk, Time }
+import ./response { Part }
+
+// The point is after the chunks up to the time `at`, or after the first `chunks` of them. With
+// neither, it's the end of the stream.
+pub data Point { at: Time? = none, chunks: Size? = none }
+
+// `unsettled_at_end` is more than 0 if the stream was cut short.
+pub data Reading { response: Part, unsettled_at_end: Size }
+
+pub data BadLine { line_number: Size, message: Text }
+
+// The chunks after the point are checked too, since a view of a bad stream can't be trusted.
+pub fn read(input: [u8], point: Point) -> Reading {
+  var received = Assembly(), snapshot: Part? = none, rest: [u8]? = input, line_number = 0
+  while rest is some(unread) {
+    (line, after) = unread.cut('\n')
+    rest = after
+    line_number += 1
+    if line.trim().is_empty() { continue }
+
+    next = chunk.parse(line) catch e {
+      is_torn = after is none and e.cause is :not_json and line.starts_with("\{")
+      if is_torn and received.open_count() > 0 { break }
+      fail BadLine { line_number, message: e.public_message() }
+    }
+
+    if snapshot is none and point.is_before(next, received.chunk_count) {
+      snapshot = response.join(received)
+    }
+
+    received.accept(next) catch refusal { fail BadLine { line_number, message: refusal.message() } }
+  }
+
+  Reading {
+    response: snapshot.take() else response.join(received),
+    unsettled_at_end: received.open_count(),
+  }
+}
+
+fn Point.is_before(self, next: Chunk, position: Size) -> Bool {
+  (@at is some(time) and time < next.at) or (@chunks is some(count) and count <= position)
+}

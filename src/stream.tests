@@ -1,0 +1,39 @@
+const sample = [
+  `{"at":0,"id":0,"value":[{"$wait":1},{"$optional":{"$list":2}}]}`,
+  `{"at":5,"id":2,"add":"é"}`,
+  `{"at":5,"id":2,"end":true}`,
+  `{"at":9,"id":1,"value":123}`,
+].join("\n")
+
+fn view(point: Point) -> Text { read(sample, point).response.json() }
+
+test "a point is a time or a count of chunks" {
+  expect view(Point { chunks: 0 }) == `{"$wait":0}`
+  expect view(Point { at: 4 }) == `[{"$wait":1},[{"$more":2}]]`
+  expect view(Point { chunks: 2 }) == `[{"$wait":1},["é",{"$more":2}]]`
+  expect view(Point { at: 5 }) == `[{"$wait":1},["é"]]`
+  expect view(each(Point {}, Point { at: 9 }, Point { chunks: 99 })) == `[123,["é"]]`
+}
+
+test "blank lines and CR LF are allowed" {
+  expect read(sample.replace("\n", "\r\n\r\n") + "\n", Point {}) == read(sample, Point {})
+}
+
+test "a stream that's cut at any byte is known to be cut short" {
+  for size in 0..sample.size {
+    expect read(sample.bytes[..size], Point {}).unsettled_at_end > 0
+  }
+
+  expect read(sample, Point {}).unsettled_at_end == 0
+}
+
+test "a bad line is refused, even after the point or the last settlement" {
+  extra = each(`{"at":9,"id":1,"value":4}`, `{"at":9`, "junk")
+  expect read("{sample}\n{extra}", Point { at: 0 }) fails BadLine { line_number: 5, .. }
+}
+
+test "a damaged stream is read or refused, with no panic" (position: u16, byte: u8) {
+  var input = copy sample.bytes
+  input[Int(position) % input.size] = byte
+  _ = read(input, Point {}).response.json() catch BadLine(_) { return }
+}
