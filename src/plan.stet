@@ -1,0 +1,99 @@
+// What the engineers say about a result's parts, such as when each is ready. In a file, it's an
+// object whose names are JSON Pointers. Here it's a tree that follows the result's own shape.
+import json
+import ./chunk { Time }
+import ./exact_json
+import ./fragment { Need }
+import ./place
+
+// One level of a result can take four in a stream: a section, a $wait, a $list and an item's $wait.
+// So this has to stay below a quarter of `chunk.max_stream_depth`.
+pub const max_result_depth = 1000
+
+pub data Entry {
+  ready: Time = 0,
+  error: Text? = none,  // The part fails with this when it would have been ready.
+  section: Need? = none,
+  is_streamed: Bool = false,
+}
+
+// The keys of `below` are escaped as in a pointer.
+pub type Plan { pub readonly entry: Entry = Entry {}, below: Map<Text, Plan> = Map() }
+
+pub data BadPlan { pointer: Text, reason: Text }
+
+const unplanned = Plan {}
+
+pub fn Plan.child(self, name: Str) -> read Plan {
+  if @below.is_empty() { return unplanned }
+  @below.get(place.pointer_step(name)) else unplanned
+}
+
+// Fails unless every entry suits a part of `original`, so that a misspelled one isn't ignored.
+pub fn read(source: [u8], original: json.Node) -> Plan {
+  document = exact_json.parse(source, max_result_depth)
+  var plan = Plan {}
+  for member in document.root().entries() {
+    pointer = member.name
+    entry = read_entry(member.value)
+    steps = pointer.split('/').list()
+    if not steps[0].is_empty() { fail BadPlan { pointer, reason: "must begin with a slash" } }
+    if steps.size - 1 > max_result_depth { fail not_found(pointer) }
+    if pointer.is_empty() and entry.section is not none {
+      fail BadPlan { pointer, reason: "is the whole response, which can't be marked as a section" }
+    }
+
+    plan.put(steps[1..], entry)
+  }
+
+  plan.check(original, "")
+  plan
+}
+
+fn read_entry(node: json.Node) -> Entry {
+  node.deny_unknown_names(["ready", "error", "section", "stream"])
+  section = node.at("section")
+  Entry {
+    ready: node.at("ready").opt_int(min: 0) else 0,
+    error: node.at("error").opt_text(),
+    section: section.opt_text().map(word => {
+      Need.from_name(word) else fail section.error("must be required or optional")
+    }),
+    is_streamed: node.at("stream").opt_bool() else false,
+  }
+}
+
+fn Plan.put(edit self, steps: [Str], take entry: Entry) {
+  if steps.first() is some(step) {
+    @below.get_or_insert(step, Plan {}).put(steps[1..], entry)
+  } else {
+    @entry = entry
+  }
+}
+
+fn Plan.check(self, node: json.Node, pointer: Str) {
+  if @entry.is_streamed and node.as_list() is none {
+    fail BadPlan { pointer, reason: "isn't a list, so it can't be streamed" }
+  }
+
+  if @below.is_empty() { return }
+  var unmatched = Set.of(@below.keys())
+  each_child(node, (name, child) => {
+    step = place.pointer_step(name)
+    inner = @below.get(step) else return
+    inner.check(child, "{pointer}/{step}")
+    _ = unmatched.swap_remove(step)
+  })
+
+  if unmatched.keys().first() is some(step) { fail not_found("{pointer}/{step}") }
+}
+
+fn not_found(pointer: Str) -> BadPlan { BadPlan { pointer, reason: "isn't in the result" } }
+
+fn each_child<E>(node: json.Node, visit: fn(Str, json.Node) fails E) {
+  match node.value() {
+    :list(items) => for index, item in items { visit("{index}", item) }
+    :object(members) => for member in members { visit(member.name, member.value) }
+    else => {}
+  }
+}
