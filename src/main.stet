@@ -4,14 +4,18 @@ import io
 import json
 import system
 import ./chunk { Time }
+import ./encoder
+import ./exact_json
 import ./failures
+import ./plan { BadPlan }
 import ./stream { Point, Reading }
 
 // Sends a nested response in installments, and puts it back together.
 data Options { command: Command }
 
 type Command =
-  | assemble(AssembleOptions)  // show the result that a stream has built up
+  | encode(result: cli.FileOrDash, plan: cli.File)  // write a result as a stream of chunks
+  | assemble(AssembleOptions)                       // show the result that a stream has built up
 
 data AssembleOptions {
   stream: cli.FileOrDash?,  // standard input by default
@@ -32,6 +36,8 @@ table Exit        | code: u8 {
 
 data Stop { exit: Exit, message: Text }
 
+fn refused(message: Str) -> Stop { Stop { exit: :refused, message } }
+
 fn main() -> u8 {
   options = cli.read<Options>("deferred") catch e { return cli.report(e) }
   run(options.command) catch e {
@@ -46,8 +52,29 @@ fn main() -> u8 {
 
 fn run(command: Command) {
   match command {
+    :encode(result_file, plan_file) => encode(result_file, plan_file)
     :assemble(options) => assemble(options)
   }
+}
+
+fn encode(result_file: cli.FileOrDash, plan_file: cli.File) {
+  result_json = io.reader_or_stdin(result_file.path()).read_all()
+  plan_json = io.reader(plan_file.path()).read_all()
+  original = exact_json.parse(result_json, plan.max_result_depth) catch e {
+    fail refused("the result: {e.public_message()}")
+  }
+
+  timing = plan.read(plan_json, original.root()) catch e {
+    fail match e {
+      BadPlan(bad) => refused("the plan: {json.quote(bad.pointer)} {bad.reason}")
+      json.Error(problem) => refused("the plan: {problem.public_message()}")
+    }
+  }
+
+  chunks = encoder.encode(original.root(), timing)
+  io.with_stdout(add => {
+    for next in chunks { add(next.line()) }
+  })
 }
 
 fn assemble(options: AssembleOptions) {
@@ -59,9 +86,7 @@ fn assemble(options: AssembleOptions) {
 
 fn read_stream(file: cli.FileOrDash?, point: Point) -> Reading {
   input = io.reader_or_stdin(file?.path()).read_all()
-  stream.read(input, point) catch e {
-    fail Stop { exit: :refused, message: "line {e.line_number}: {e.message}" }
-  }
+  stream.read(input, point) catch e { fail refused("line {e.line_number}: {e.message}") }
 }
 
 // Makes sure that a script can't mistake what was printed for a good response.

@@ -1,5 +1,5 @@
 // These tests run the real main on a simulated machine.
-import server/scenarios { CommandResult, run_command }
+import server/scenarios { CommandResult, run_command, write_file }
 
 const shell = `{"at":0,"id":0,"value":{"user":{"$wait":1},"ads":{"$optional":{"$wait":2}}}}` + "\n"
 const user = `{"at":40,"id":1,"value":"Ada"}` + "\n"
@@ -48,5 +48,19 @@ test "each way of going wrong has its own exit code" with scenarios {
         exit_code: 4,
         stderr: "deferred: the whole response failed: no user\n",
       }
+  })
+}
+
+test "encode writes a stream, or says which file is wrong" with scenarios {
+  with_tool(() => {
+    write_file("plan", `{"/a":{"ready":5}}`)
+    expect run_command("encode - plan", input: `{"a": 1}`) == printed(
+      `{"at":0,"id":0,"value":{"a":{"$section":{"$wait":1}}}}` + "\n" + `{"at":5,"id":1,"value":1}`
+    )
+    expect run_command("encode - plan", input: `{"b": 1}`)
+      == CommandResult { exit_code: 1, stderr: "deferred: the plan: \"/a\" isn't in the result\n" }
+
+    malformed = run_command("encode - plan", input: `{"a":`)
+    expect malformed.exit_code == 1 and malformed.stderr.starts_with("deferred: the result: ")
   })
 }

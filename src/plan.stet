@@ -6,8 +6,8 @@ import ./exact_json
 import ./fragment { Need }
 import ./place
 
-// One level of a result can take four in a stream: a section, a $wait, a $list and an item's $wait.
-// So this has to stay below a quarter of `chunk.max_stream_depth`.
+// One level of a result can take three in a stream: a section, a $wait, and the list or object
+// itself. So this has to stay below a third of `chunk.max_stream_depth`.
 pub const max_result_depth = 1000
 
 pub data Entry {

@@ -1,0 +1,32 @@
+fn lines(result_json: Str, plan_json: Str) -> List<Text> {
+  original = json.parse(result_json)
+  chunks = encode(original.root(), plan.read(plan_json, original.root()))
+  chunks.map(next => "{next.line().trim_end()}")
+}
+
+test "a slow part is sent later, along with what was ready inside it" {
+  timing = `{"/0":{"ready":9},"/0/a":{"ready":2},"/0/b":{"ready":20},"/1":{"ready":5}}`
+  expect lines(`[{"a":1,"b":2},3]`, timing) == [
+    `{"at":0,"id":0,"value":[{"$section":{"$wait":1}},{"$section":{"$wait":3}}]}`,
+    `{"at":5,"id":3,"value":3}`,
+    `{"at":9,"id":1,"value":{"a":1,"b":{"$wait":2}}}`,
+    `{"at":20,"id":2,"value":2}`,
+  ]
+}
+
+test "a list's items are added in their own order" {
+  expect lines(`[["a","b"]]`, `{"/0":{"stream":true},"/0/0":{"ready":8},"/0/1":{"ready":3}}`) == [
+    `{"at":0,"id":0,"value":[{"$section":{"$list":1}}]}`,
+    `{"at":8,"id":1,"add":"a"}`,
+    `{"at":8,"id":1,"add":"b"}`,
+    `{"at":8,"id":1,"end":true}`,
+  ]
+}
+
+test "nothing in a failed part is sent" {
+  timing = `{"/ads":{"error":"down","section":"optional"},"/ads/0":{"ready":4}}`
+  expect lines(`{"ads":[1]}`, timing) == [
+    `{"at":0,"id":0,"value":{"ads":{"$optional":{"$wait":1}}}}`,
+    `{"at":0,"id":1,"error":"down"}`,
+  ]
+}
