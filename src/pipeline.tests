@@ -1,0 +1,51 @@
+// Encodes random pages, reads their streams back, and compares what comes out with the model.
+import json
+import ./encoder
+import ./failures
+import ./model { Page }
+import ./plan
+import ./stream { Point }
+
+fn encoded(result_json: Str, plan_json: Str) -> Text {
+  original = json.parse(result_json)
+  chunks = encoder.encode(original.root(), plan.read(plan_json, original.root()))
+  chunks.map(next => next.line()).join("")
+}
+
+fn shown(sent: Str, point: Point) -> Text {
+  reading = stream.read(sent, point)
+  expect reading.unsettled_at_end == 0
+  failures.apply(reading.response).json()
+}
+
+const digits = ascii_set("0123456789")
+
+fn without_numbers(view: Str) -> Text {
+  var text: Text = view
+  for marker in [`"$wait":`, `"$more":`] {
+    pieces = text.split_text(marker).list()
+    text = pieces[0] + pieces[1..].map(piece => marker + piece[piece.skip(0, digits)..]).join("")
+  }
+
+  text
+}
+
+test "with no failures, the assembled result is the original" (seed: u32) {
+  page = model.random_page(seed, has_failures: false)
+  expect shown(encoded(page.result_json(), page.plan_json()), Point {}) == page.result_json()
+}
+
+test "any JSON comes back" (sample: json.Sample) {
+  original = sample.tree().json()
+  expect shown(encoded(original, `{"":{"ready":1}}`), Point {}) == original
+}
+
+test "at every moment, the reader sees what the model does" {
+  for seed in 0..1000 {
+    page = model.random_page(u32(seed), has_failures: seed % 4 != 0)
+    sent = encoded(page.result_json(), page.plan_json())
+    for at in 0..=model.last_time {
+      expect without_numbers(shown(sent, Point { at })) == page.view(page.pieces[0], at)
+    }
+  }
+}
