@@ -78,7 +78,9 @@ fn Encoder.stream_items(edit self, spot: Spot, items: json.Items, now: Time) -> 
   var at = now
   for index, node in items {
     item = spot.child("{index}", node)
-    at = max(at, item.plan.entry.ready)
+
+    // An optional item mustn't hold up the list, so if it's late, it's added as a placeholder.
+    if item.section() != :optional { at = max(at, item.plan.entry.ready) }
     position = @chunks.size
     content = @cut_part(item, at)
     @chunks.insert(position, Chunk { at, id, event: :add(content) })

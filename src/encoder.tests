@@ -23,6 +23,16 @@ test "a list's items are added in their own order" {
   ]
 }
 
+test "a slow optional item doesn't hold up its list" {
+  timing = `{"/0":{"stream":true},"/0/0":{"ready":8,"section":"optional"},"/0/1":{"ready":3}}`
+  expect lines(`[["ad","post"]]`, timing)[1..] == [
+    `{"at":0,"id":1,"add":{"$optional":{"$wait":2}}}`,
+    `{"at":3,"id":1,"add":"post"}`,
+    `{"at":3,"id":1,"end":true}`,
+    `{"at":8,"id":2,"value":"ad"}`,
+  ]
+}
+
 test "nothing in a failed part is sent" {
   timing = `{"/ads":{"error":"down","section":"optional"},"/ads/0":{"ready":4}}`
   expect lines(`{"ads":[1]}`, timing) == [

@@ -88,12 +88,12 @@ pub fn Page.children(self, parent: Piece) -> List<Piece> {
 }
 
 // What has to be ready before a piece can be sent: itself, the pieces around it, and the items that
-// are ahead of any of those in a streamed list.
+// are ahead of any of those in a streamed list, unless they're optional.
 pub fn Page.prerequisites(self, piece: Piece) -> List<Piece> {
   @pieces.filter(outer => outer.encloses(piece)).flat_map(outer => {
     var needed: List<Piece> = [outer]
     if outer.form is :stream and piece.path.get(outer.path.size) is some(index) {
-      needed.extend(@children(outer)[..index])
+      needed.append(@children(outer)[..index].filter(item => item.mark is not :optional))
     }
 
     needed
@@ -127,8 +127,52 @@ pub fn Page.view(self, piece: Piece, time: Int) -> Text {
 
   if @due(piece) > time { return `{"$wait":}` }
   children = @children(piece)
-  shown = children.filter(child => piece.form is not :stream or @due(child) <= time)
+  stalled_at = children.find_where(child => {
+    piece.form is :stream and child.mark is not :optional and child.ready > time
+  })
+
+  shown = children[..(stalled_at else children.size)]
   var values = shown.map(child => @view(child, time))
   if shown.size < children.size { values.push(`{"$more":}`) }
   piece.form.around(values)
+}
+
+pub data Verdict { pointer: Text, usable_at: Int?, replaced_at: Int?, blamed: List<Text> }
+
+pub fn Page.verdicts(self) -> List<Verdict> {
+  sections = @pieces.filter(
+    piece => @exists(piece) and (piece.path.size <= 1 or piece.mark is not :unmarked)
+  )
+  times = List.filled_by(last_time + 1, time => Int(time))
+  sections.map(section => {
+    needs = @needs(section)
+    usable_at = times.find_where(time => {
+      not @is_replaced(section, time) and needs.all(need => need.ready <= time)
+    })
+
+    // A piece is to blame if it was the last to be ready, and wasn't itself waiting until then.
+    blamed = needs.filter(need => {
+      usable_at == need.ready
+        and need.ready > 0
+        and @prerequisites(need).all(other => other == need or other.ready < need.ready)
+    })
+
+    Verdict {
+      pointer: section.pointer,
+      usable_at,
+      replaced_at: times.find_where(time => @is_replaced(section, time)),
+      blamed: blamed.map(piece => piece.pointer),
+    }
+  })
+}
+
+// The section's own pieces outside any optional section in it, and their prerequisites.
+fn Page.needs(self, section: Piece) -> List<Piece> {
+  own = @pieces.filter(piece => section.encloses(piece) and @boundary(piece).encloses(section))
+  needed = own.flat_map(piece => @prerequisites(piece))
+  @pieces.filter(piece => needed.has(piece))
+}
+
+fn Page.is_replaced(self, section: Piece, time: Int) -> Bool {
+  @failed_by(time).any(failed => @boundary(failed).encloses(section))
 }

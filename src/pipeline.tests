@@ -2,9 +2,10 @@
 import json
 import ./encoder
 import ./failures
-import ./model { Page }
+import ./model { Page, Verdict }
 import ./plan
 import ./stream { Point }
+import ./timeline
 
 fn encoded(result_json: Str, plan_json: Str) -> Text {
   original = json.parse(result_json)
@@ -47,5 +48,27 @@ test "at every moment, the reader sees what the model does" {
     for at in 0..=model.last_time {
       expect without_numbers(shown(sent, Point { at })) == page.view(page.pieces[0], at)
     }
+  }
+}
+
+fn verdict(section: timeline.Section) -> Verdict {
+  usable_at = section.usable_at()
+  Verdict {
+    pointer: section.place.pointer(),
+    usable_at,
+    replaced_at: section.loss?.at,
+    blamed: if usable_at is none {
+      []
+    } else {
+      section.wait.latest.map(part => part.place.pointer())
+    },
+  }
+}
+
+test "each section's times, and the parts to blame, are the model's" {
+  for seed in 0..1000 {
+    page = model.random_page(u32(seed), has_failures: seed % 2 == 0)
+    reading = stream.read(encoded(page.result_json(), page.plan_json()), Point {})
+    expect timeline.sections(reading.response).map(verdict) == page.verdicts()
   }
 }

@@ -1,0 +1,135 @@
+// Works out when each section became usable, and what it waited for.
+import ./chunk { Time }
+import ./failures
+import ./fragment { Need }
+import ./place { Place }
+import ./response { Failure, Part, Source }
+
+// What a part needs. All of it had arrived by `until`, apart from `missing`, and `latest` is what
+// it was waiting for just before then.
+pub data Wait { until: Time = 0, latest: List<Source> = [], missing: List<Source> = [] }
+
+// `loss` is the first failure that replaced this section, or something around it.
+pub data Section { place: Frozen<Place>, need: Need, wait: Wait, loss: Failure? }
+
+// Returns none if the section is still waiting, or was replaced before anyone could use it.
+pub fn Section.usable_at(self) -> Time? {
+  is_too_late = @loss is some(failure) and failure.at <= @wait.until
+  if @wait.missing.is_empty() and not is_too_late { @wait.until } else { none }
+}
+
+// Returns the whole response, and then each section that's known so far, in document order.
+pub fn sections(whole: Part) -> List<Section> {
+  var found = List<Section>()
+  context = Context { loss: failures.first_escaping(whole) }
+  _ = survey_section(:required, place.top(), whole, context, edit found)
+  found
+}
+
+// What a part gets from those around it: it couldn't be sent before `earliest`, due to `cause`.
+data Context { earliest: Time = 0, cause: Source? = none, loss: Failure? }
+
+// A chunk that came at the earliest time possible may have been held back, so it isn't to blame.
+fn Context.after(self, source: Source, at: Time) -> Context {
+  if at > @earliest { Context { ..self, earliest: at, cause: source } } else { self }
+}
+
+fn Context.wait_for(self, source: Source, at: Time) -> Wait {
+  if at > @earliest { Wait { until: at, latest: [source] } } else { Wait {} }
+}
+
+fn Wait.include(edit self, take other: Wait) {
+  @missing.append(take other.missing)
+  if other.until > @until {
+    @until = other.until
+    @latest.clear()
+  }
+
+  if other.until == @until { @latest.append(take other.latest) }
+}
+
+// Adds the part's sections to `found`, and returns what the section around it has to wait for.
+fn survey(part: Part, context: Context, edit found: List<Section>) -> Wait {
+  claim is_wait_for(result, part, context.earliest)
+  claim if part is :arrived(_, at, _) { at <= max(context.earliest, result.until) }
+
+  match part {
+    :scalar(_) => Wait {}
+    :missing(source) => Wait { missing: [source] }
+    :failed(failure) => Wait { missing: [failure.source] }
+    :section(:required, here, inner) => survey_section(:required, here, inner, context, edit found)
+    :section(:optional, here, inner) => {
+      loss = failures.earlier(context.loss, failures.first_escaping(inner))
+      _ = survey_section(:optional, here, inner, Context { ..context, loss }, edit found)
+      Wait {}
+    }
+    :arrived(source, at, inner) => {
+      var wait = context.wait_for(source, at)
+      wait.include(survey(inner, context.after(source, at), edit found))
+      wait
+    }
+    :group(_, children) => {
+      var wait = Wait {}
+      for child in children { wait.include(survey(child, context, edit found)) }
+      wait
+    }
+    :streamed(rest, ended, children) => {
+      var wait = Wait {}, behind = context
+      for index, child in children {
+        invariant is_wait_for(wait, :group(:list, children[..index]), context.earliest)
+        invariant context.earliest <= behind.earliest <= max(context.earliest, wait.until)
+
+        wait.include(survey(child, behind, edit found))
+        if child is :arrived(item, at, _) { behind = behind.after(item, at) }
+      }
+
+      if ended is some(at) { wait.include(behind.wait_for(rest, at)) }
+      wait
+    }
+  }
+}
+
+fn survey_section(
+  need: Need,
+  here: Frozen<Place>,
+  content: Part,
+  context: Context,
+  edit found: List<Section>,
+) -> Wait {
+  claim is_wait_for(result, content, context.earliest)
+
+  // The section's wait ends no sooner and no later than it's in place with all that it needs.
+  claim found.get((old found).size) is some(section) and every time: Time {
+    section.wait.is_over_by(time) == (context.earliest <= time and has_all_by(content, time))
+  }
+
+  position = found.size
+  inside = survey(content, context, edit found)
+  var wait = Wait { until: context.earliest }
+  if context.cause is some(cause) { wait.latest.push(cause) }
+  wait.include(inside)
+  found.insert(position, Section { place: here, need, wait, loss: context.loss })
+  inside
+}
+
+// From `start` on, the wait is over at just those times when the part has all that it needs.
+spec fn is_wait_for(wait: Wait, part: Part, start: Time) -> Bool {
+  every time: Time {
+    if time >= start { wait.is_over_by(time) == has_all_by(part, time) }
+  }
+}
+
+spec fn Wait.is_over_by(self, time: Time) -> Bool { @missing.size == 0 and @until <= time }
+
+// Whether everything in the part, outside its optional sections, had arrived by then.
+spec fn has_all_by(part: Part, time: Time) -> Bool {
+  match part {
+    :scalar(_) => true
+    :missing(_) | :failed(_) => false
+    :section(need, _, inner) => need is :optional or has_all_by(inner, time)
+    :arrived(_, at, inner) => at <= time and has_all_by(inner, time)
+    :group(_, children) => every child in children { has_all_by(child, time) }
+    :streamed(_, ended, children) => not (ended is some(at) and at > time)
+      and every child in children { has_all_by(child, time) }
+  }
+}
