@@ -8,7 +8,9 @@ import ./encoder
 import ./exact_json
 import ./failures
 import ./plan { BadPlan }
+import ./report
 import ./stream { Point, Reading }
+import ./timeline
 
 // Sends a nested response in installments, and puts it back together.
 data Options { command: Command }
@@ -16,6 +18,7 @@ data Options { command: Command }
 type Command =
   | encode(result: cli.FileOrDash, plan: cli.File)  // write a result as a stream of chunks
   | assemble(AssembleOptions)                       // show the result that a stream has built up
+  | report(ReportOptions)                           // show when each section became usable, and why
 
 data AssembleOptions {
   stream: cli.FileOrDash?,  // standard input by default
@@ -24,8 +27,15 @@ data AssembleOptions {
   pretty: Bool,             // indent the JSON
 }
 
+data ReportOptions {
+  stream: cli.FileOrDash?,  // standard input by default
+  at: Time?,                // stop at this many milliseconds
+  chunks: Size?,            // stop after this many chunks
+}
+
 Options is cli.Cli { command as "COMMAND" }
 AssembleOptions is cli.Cli { stream as "STREAM", at as "--at MS" }
+ReportOptions is cli.Cli { stream as "STREAM", at as "--at MS" }
 
 table Exit        | code: u8 {
   refused         | 1
@@ -54,6 +64,7 @@ fn run(command: Command) {
   match command {
     :encode(result_file, plan_file) => encode(result_file, plan_file)
     :assemble(options) => assemble(options)
+    :report(options) => print_report(options)
   }
 }
 
@@ -84,6 +95,13 @@ fn assemble(options: AssembleOptions) {
   check_outcome(reading)
 }
 
+fn print_report(options: ReportOptions) {
+  reading = read_stream(options.stream, Point { at: options.at, chunks: options.chunks })
+  text = report.format(timeline.sections(reading.response), reading.now)
+  io.with_stdout(add => add(text))
+  check_outcome(reading)
+}
+
 fn read_stream(file: cli.FileOrDash?, point: Point) -> Reading {
   input = io.reader_or_stdin(file?.path()).read_all()
   stream.read(input, point) catch e { fail refused("line {e.line_number}: {e.message}") }
@@ -92,7 +110,8 @@ fn read_stream(file: cli.FileOrDash?, point: Point) -> Reading {
 // Makes sure that a script can't mistake what was printed for a good response.
 fn check_outcome(reading: Reading) {
   if failures.first_escaping(reading.response) is some(failure) {
-    fail Stop { exit: :response_failed, message: "the whole response failed: {failure.message}" }
+    message = "the response is lost, since {report.describe_failure(failure)}"
+    fail Stop { exit: :response_failed, message }
   }
 
   if reading.unsettled_at_end > 0 {

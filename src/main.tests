@@ -46,7 +46,7 @@ test "each way of going wrong has its own exit code" with scenarios {
       == CommandResult {
         ..printed(`{"$error":"no user","part":"/user"}`),
         exit_code: 4,
-        stderr: "deferred: the whole response failed: no user\n",
+        stderr: "deferred: the response is lost, since /user (#1) failed: no user\n",
       }
   })
 }
@@ -62,5 +62,36 @@ test "encode writes a stream, or says which file is wrong" with scenarios {
 
     malformed = run_command("encode - plan", input: `{"a":`)
     expect malformed.exit_code == 1 and malformed.stderr.starts_with("deferred: the result: ")
+  })
+}
+
+const home: [u8] = embed "../examples/home.json"
+const home_plan: [u8] = embed "../examples/home.plan.json"
+
+test "report explains the example page" with scenarios {
+  with_tool(() => {
+    write_file("home", home)
+    write_file("plan", home_plan)
+    sent = run_command("encode home plan").stdout
+    at_end = """
+      section                  0 to 400 ms            status              why
+      whole response           ............=========  usable at 240 ms    waited for /feed/1 (#2)
+      /header                  ..===================  usable at 40 ms     waited for /header/user (#1)
+      /feed                    ............=========  usable at 240 ms    waited for /feed/1 (#2)
+      /sidebar                 ......===============  usable at 120 ms    waited for /sidebar/trending (#3)
+      /sidebar/ads (optional)  ....................x  replaced at 400 ms  /sidebar/ads/banner (#4) failed: timed out
+      """
+    expect run_command("report", input: sent) == printed(at_end)
+
+    partway = """
+      section                  0 to 100 ms            status           why
+      whole response           .....................  waiting          needs the rest of /feed (#2)
+                                                                       needs /sidebar/trending (#3)
+      /header                  ........=============  usable at 40 ms  waited for /header/user (#1)
+      /feed                    .....................  waiting          needs the rest of /feed (#2)
+      /sidebar                 .....................  waiting          needs /sidebar/trending (#3)
+      /sidebar/ads (optional)  .....................  waiting          needs /sidebar/ads/banner (#4)
+      """
+    expect run_command("report --at 100", input: sent) == printed(partway)
   })
 }

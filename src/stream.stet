@@ -7,14 +7,15 @@ import ./response { Part }
 // neither, it's the end of the stream.
 pub data Point { at: Time? = none, chunks: Size? = none }
 
-// `unsettled_at_end` is more than 0 if the stream was cut short.
-pub data Reading { response: Part, unsettled_at_end: Size }
+// `now` is the time at the point. `unsettled_at_end` is more than 0 if the stream was cut short.
+pub data Reading { response: Part, now: Time, unsettled_at_end: Size }
 
 pub data BadLine { line_number: Size, message: Text }
 
 // The chunks after the point are checked too, since a view of a bad stream can't be trusted.
 pub fn read(input: [u8], point: Point) -> Reading {
-  var received = Assembly(), snapshot: Part? = none, rest: [u8]? = input, line_number = 0
+  var received = Assembly(), snapshot: (Part, Time)? = none
+  var rest: [u8]? = input, line_number = 0
   while rest is some(unread) {
     (line, after) = unread.cut('\n')
     rest = after
@@ -27,19 +28,19 @@ pub fn read(input: [u8], point: Point) -> Reading {
       fail BadLine { line_number, message: e.public_message() }
     }
 
-    if snapshot is none and point.is_before(next, received.chunk_count) {
-      snapshot = response.join(received)
+    if snapshot is none and point.time_if_before(next, received) is some(time) {
+      snapshot = (response.join(received), time)
     }
 
     received.accept(next) catch refusal { fail BadLine { line_number, message: refusal.message() } }
   }
 
-  Reading {
-    response: snapshot.take() else response.join(received),
-    unsettled_at_end: received.open_count(),
-  }
+  (whole, now) = snapshot.take() else (response.join(received), received.now)
+  Reading { response: whole, now, unsettled_at_end: received.open_count() }
 }
 
-fn Point.is_before(self, next: Chunk, position: Size) -> Bool {
-  (@at is some(time) and time < next.at) or (@chunks is some(count) and count <= position)
+// Returns the point's time if it's reached before the next chunk.
+fn Point.time_if_before(self, next: Chunk, received: Assembly) -> Time? {
+  if @chunks == received.chunk_count { return received.now }
+  if @at is some(time) and time < next.at { time } else { none }
 }

@@ -1,0 +1,82 @@
+// Lays out the sections as a table, each with a bar that shows its state over time.
+import unicode
+import ./chunk { Time }
+import ./place { Place }
+import ./response { Failure, Source }
+import ./timeline { Section }
+
+// A bar has one cell for time 0, and then this many.
+const bar_steps = 20
+
+pub fn format(sections: [Section], now: Time) -> Text {
+  var rows: List<List<Text>> = [["section", "0 to {now} ms", "status", "why"]]
+  for section in sections {
+    for index, line in history(section) {
+      if index == 0 {
+        rows.push([title(section), bar(section, now), line.status, line.reason])
+      } else {
+        rows.push(["", "", line.status, line.reason])
+      }
+    }
+  }
+
+  unicode.format_table(rows, [])
+}
+
+data Line { status: Text, reason: Text }
+
+fn history(section: Section) -> List<Line> {
+  var lines = List<Line>()
+  if section.usable_at() is some(at) {
+    lines = with_reasons("usable at {at} ms", "waited for", section.wait.latest)
+  } else if section.loss is none {
+    lines = with_reasons("waiting", "needs", section.wait.missing)
+  }
+
+  if section.loss is some(failure) {
+    lines.push(Line { status: "replaced at {failure.at} ms", reason: describe_failure(failure) })
+  }
+
+  lines
+}
+
+// Gives each source a line, and shows the status on the first.
+fn with_reasons(status: Str, verb: Str, sources: [Source]) -> List<Line> {
+  if sources.is_empty() { return [Line { status, reason: "" }] }
+  var lines = sources.map(source => Line { status: "", reason: "{verb} {describe(source)}" })
+  lines[0].status = status
+  lines
+}
+
+pub fn describe_failure(failure: Failure) -> Text {
+  "{describe(failure.source)} failed: {failure.message}"
+}
+
+fn describe(source: Source) -> Text {
+  prefix = if source.kind is :list { "the rest of " } else { "" }
+  "{prefix}{name(source.place)} (#{source.id})"
+}
+
+fn title(section: Section) -> Text {
+  name(section.place) + if section.need is :optional { " (optional)" } else { "" }
+}
+
+fn name(here: Frozen<Place>) -> Text {
+  if here is :top { "whole response" } else { here.pointer() }
+}
+
+fn bar(section: Section, now: Time) -> Text {
+  var cells = ""
+  for step in 0..=bar_steps {
+    time = now.mul_div(step, bar_steps, :floor) else panic("a share of a time is a time")
+    if section.loss is some(failure) and failure.at <= time {
+      cells.push('x')
+    } else if section.usable_at() is some(at) and at <= time {
+      cells.push('=')
+    } else {
+      cells.push('.')
+    }
+  }
+
+  cells
+}
