@@ -22,7 +22,7 @@ pub const root_id = 0
 pub const max_stream_depth = 5000
 
 pub fn parse(line: [u8]) -> Chunk {
-  document = exact_json.parse(line, max_stream_depth)
+  document = exact_json.parse(line, max_stream_depth + 1)  // The frame is one more level.
   root = document.root()
   root.deny_unknown_names(["at", "id", "value", "add", "end", "error"])
   at = root.at("at").int(min: 0)

@@ -1,0 +1,64 @@
+#!/bin/sh
+# Runs a wide result, and the deepest inputs that are allowed, through the built program.
+set -eu
+
+repeat() { awk -v text="$1" -v count="$2" 'BEGIN { while (count-- > 0) printf "%s", text }'; }
+
+# Checks that the files result and plan come back exactly, and that the report has $1 sections.
+round_trip() {
+  "$PROGRAM" encode result plan > stream
+  "$PROGRAM" assemble stream > assembled
+  cmp result assembled
+  "$PROGRAM" report stream > report
+  [ "$(grep -c 'usable at' report)" = "$1" ]
+}
+
+expect_too_deep() {
+  code=0
+  "$PROGRAM" "$@" > out 2> err || code=$?
+  [ "$code" = 1 ]
+  grep -Eq 'deep|nest' err
+}
+
+# 200,000 streamed items, each a section, whose slow parts arrive in reverse order.
+awk 'BEGIN {
+  printf "["
+  for (i = 0; i < 200000; i++) printf "%s{\"likes\":%d.0}", i ? "," : "", i
+  print "]"
+}' > result
+awk 'BEGIN {
+  printf "{\"\":{\"stream\":true}"
+  for (i = 0; i < 200000; i++) printf ",\"/%d/likes\":{\"ready\":%d}", i, 200000 - i
+  print "}"
+}' > plan
+round_trip 200001
+
+# 1,000 levels, each of them a late, streamed section.
+echo "$(repeat '[' 1000)$(repeat ']' 1000)" > result
+awk 'BEGIN {
+  printf "{\"\":{}"
+  for (i = 1; i < 1000; i++) {
+    pointer = pointer "/0"
+    printf ",\"%s\":{\"ready\":%d,\"stream\":true,\"section\":\"optional\"}", pointer, i
+  }
+  print "}"
+}' > plan
+round_trip 1000
+echo "[$(cat result)]" > deeper
+expect_too_deep encode deeper plan
+
+# A stream with 5,000 levels in one chunk, and one with a chunk for each level.
+echo "$(repeat '[' 5000)$(repeat ']' 5000)" > result
+echo "{\"at\":0,\"id\":0,\"value\":$(cat result)}" > whole
+awk 'BEGIN {
+  print "{\"at\":0,\"id\":0,\"value\":{\"$list\":1}}"
+  for (i = 1; i < 5000; i++) printf "{\"at\":%d,\"id\":%d,\"add\":{\"$list\":%d}}\n", i, i, i + 1
+  for (i = 1; i <= 5000; i++) printf "{\"at\":5000,\"id\":%d,\"end\":true}\n", i
+}' > chain
+for stream in whole chain; do
+  "$PROGRAM" assemble "$stream" > assembled
+  cmp result assembled
+  "$PROGRAM" report "$stream" > report
+done
+echo "{\"at\":0,\"id\":0,\"value\":[$(cat result)]}" > deeper
+expect_too_deep assemble deeper
