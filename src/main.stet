@@ -91,7 +91,8 @@ fn encode(result_file: cli.FileOrDash, plan_file: cli.File) {
 fn assemble(options: AssembleOptions) {
   reading = read_stream(options.stream, Point { at: options.at, chunks: options.chunks })
   shown = failures.apply(reading.response).json()
-  Console.print(if options.pretty { json.pretty(shown) } else { shown })
+  text = if options.pretty { json.pretty(shown) } else { shown }
+  io.with_stdout(add => add("{text}\n"))
   check_outcome(reading)
 }
 

@@ -28,5 +28,10 @@ expect_text out '[1.50]'
 expect_exit 2 "$PROGRAM" assemble missing
 expect_text err 'no such file or folder'
 
+if [ -w /dev/full ]; then
+  expect_exit 2 sh -c '"$PROGRAM" assemble stream > /dev/full'
+  expect_text err 'standard output'
+fi
+
 expect_exit 0 "$PROGRAM" --help
 expect_text out usage
