@@ -16,3 +16,14 @@ SPEC.md is a short brief. These are the answers that the program gives today.
 4. With no failures, I get back exactly the result that I put in.
 5. No part is sent before it's ready, or later than it has to be.
 6. A section is never called usable while it lacks something that it needs, and a part that's blamed did keep it waiting.
+
+## Other rules
+- Of several failures in one section, the first to arrive is shown. `encode` sends those that tie in document order.
+- A part's failure is sent no sooner than the part around it. Nothing inside a failed part is sent.
+- A section that's replaced at the same moment as its last part arrives was never usable.
+- Parts that tie for last are all blamed. One that came at the same moment as the part around it, or as the list item before it, isn't, since it couldn't have come sooner.
+- A section inside a part that hasn't arrived isn't in the report, since the stream hasn't told of it yet.
+- With both `--at` and `--chunks`, the earlier point counts. The chunks after the point are still checked, and a stream that's cut short after it still exits with 3.
+- If the whole response has failed and the stream is also cut short, the exit code is 4.
+- A stream may have blank lines and CR LF. Half a chunk at the very end means that it was cut short, unless everything was already settled, in which case it's refused.
+- A plan is refused if it names a part that the result doesn't have, or marks the whole response as a section.
