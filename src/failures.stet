@@ -76,8 +76,11 @@ pub spec fn is_broken(part: Part) -> Bool {
   any failure: Failure { escapes(part, failure) }
 }
 
+// Whether all that's left is the first to arrive of the failures that escape.
 pub spec fn is_replaced(before: Part, after: Part) -> Bool {
-  after is :failed(failure) and escapes(before, failure)
+  after is :failed(shown) and escapes(before, shown) and every other: Failure {
+    if escapes(before, other) { shown.position <= other.position }
+  }
 }
 
 // Whether the two are the same, except that each broken optional section's content is replaced.
