@@ -9,7 +9,11 @@ pub data Arrival { position: Size, at: Time, event: Event }
 // and `depth` is how many levels are around its content.
 pub data Slot { kind: Kind, parent: Id?, depth: Size, arrivals: List<Arrival> = [] }
 
-pub fn Slot.is_settled(self) -> Bool { @arrivals.last() is some(last) and last.event.settles() }
+pub fn Slot.is_settled(self) -> Bool {
+  claim result == (@arrivals.last() is some(final) and final.event is :value(_) | :end | :error(_))
+
+  @arrivals.last() is some(last) and last.event.settles()
+}
 
 pub type Assembly {
   pub readonly slots: Map<Id, Slot>,
@@ -57,7 +61,25 @@ pub fn Assembly.new() -> Assembly {
   Assembly { slots }
 }
 
+// The stream's rules: a chunk comes in order of time, suits a placeholder that's open, isn't too
+// deep, and has only new placeholders in it, each of them once.
+pub spec fn Assembly.allows(self, chunk: Chunk) -> Bool {
+  chunk.at >= @now
+    and @slots.get(chunk.id) is some(slot)
+    and not slot.is_settled()
+    and chunk.event.suits(slot.kind)
+    and @has_room_for(chunk.event, slot.depth)
+}
+
+pub spec fn Assembly.has_room_for(self, event: Event, depth: Int) -> Bool {
+  content = event.content() else return true
+  content.fits_in(max_stream_depth - depth) and every id: Id {
+    content.mention_count(id) <= if @slots.has(id) { 0 } else { 1 }
+  }
+}
+
 pub fn Assembly.accept(edit self, take chunk: Chunk) {
+  claim succeeds == (old self).allows(old chunk)
   claim if (old @slots).get(old chunk.id) is some(slot) and slot.is_settled() { fails }
   claim if fails { identical(self, old self) }
 
@@ -109,6 +131,7 @@ table takes(kind: Kind, event: Event) -> Bool {
 // Returns an empty slot for each placeholder in the chunk, all of which have to be new.
 fn Assembly.new_slots(self, chunk: Chunk) -> Map<Id, Slot> {
   require @slots.has(chunk.id)
+  claim succeeds == @has_room_for(chunk.event, @slots[chunk.id].depth)
   claim if succeeds {
     every id, slot in result {
       not @slots.has(id) and slot.arrivals.is_empty() and slot.depth > @slots[chunk.id].depth
@@ -130,7 +153,12 @@ fn Assembly.new_slots(self, chunk: Chunk) -> Map<Id, Slot> {
   depth = @slots[chunk.id].depth
   if depth + content.levels() > max_stream_depth { fail Refusal.too_deep }
 
-  for mention in content.mentions() {
+  mentions = content.mentions()
+  for index, mention in mentions {
+    invariant every id: Id {
+      mentions[..index].count(done => done.id == id) == if slots.has(id) { 1 } else { 0 }
+    }
+
     if @slots.has(mention.id) or slots.has(mention.id) {
       fail @second_mention(chunk.id, mention.id)
     }

@@ -1,7 +1,7 @@
 // One installment of a response. It's framed as one line of JSON.
 import json
 import ./exact_json
-import ./fragment { Fragment, Id }
+import ./fragment { Fragment, Id, Kind }
 
 // Milliseconds since the request.
 pub type Time = Int where it >= 0
@@ -68,4 +68,21 @@ pub spec fn Event.has_placeholder(self, id: Id) -> Bool {
     :value(content) | :add(content) => content.has_placeholder(id)
     :end | :error(_) => false
   }
+}
+
+pub spec fn Event.content(self) -> Fragment? {
+  match self {
+    :value(content) | :add(content) => content
+    :end | :error(_) => none
+  }
+}
+
+pub spec fn Event.mention_count(self, id: Id) -> Int {
+  claim result >= 0 and (result > 0) == @has_placeholder(id)
+
+  if @content() is some(content) { content.mention_count(id) } else { 0 }
+}
+
+pub spec fn Event.suits(self, kind: Kind) -> Bool {
+  if kind is :value { self is :value(_) | :error(_) } else { self is not :value(_) }
 }

@@ -116,9 +116,26 @@ fn Fragment.find_mentions(self, depth: Size, edit found: List<Mention>) {
       == ((old found).any(mention => mention.id == id) or @has_placeholder(id))
   }
 
+  claim every id: Id {
+    found.count(mention => mention.id == id)
+      == (old found).count(mention => mention.id == id) + @mention_count(id)
+  }
+
+  claim every mention in found {
+    (old found).has(mention) or @has_placeholder_at(mention.kind, mention.id, mention.depth - depth)
+  }
+
   match self {
     :scalar(_) => {}
-    :group(_, children) => for child in children { child.find_mentions(depth + 1, edit found) }
+    :group(_, children) => for index, child in children {
+      invariant every id: Id {
+        found.count(mention => mention.id == id)
+          == (old found).count(mention => mention.id == id)
+            + children[..index].sum(done => done.mention_count(id))
+      }
+
+      child.find_mentions(depth + 1, edit found)
+    }
     :section(_, inner) => inner.find_mentions(depth + 1, edit found)
     :placeholder(kind, id) => found.push(Mention { kind, id, depth })
   }
@@ -133,12 +150,55 @@ pub spec fn Fragment.has_placeholder(self, id: Id) -> Bool {
   }
 }
 
-// Each list, object, section and placeholder counts as a level.
-pub fn Fragment.levels(self) -> Size {
+// How many places the placeholder stands in.
+pub spec fn Fragment.mention_count(self, id: Id) -> Int {
+  claim result >= 0 and (result > 0) == @has_placeholder(id)
+
   match self {
     :scalar(_) => 0
-    :group(_, children) => 1 + (children.map(child => child.levels()).max() else 0)
+    :group(_, children) => children.sum(child => child.mention_count(id))
+    :section(_, inner) => inner.mention_count(id)
+    :placeholder(_, own_id) => if own_id == id { 1 } else { 0 }
+  }
+}
+
+// Whether the placeholder stands somewhere with `depth` levels around it.
+pub spec fn Fragment.has_placeholder_at(self, kind: Kind, id: Id, depth: Int) -> Bool {
+  claim if result { depth >= 0 and @has_placeholder(id) }
+
+  match self {
+    :scalar(_) => false
+    :group(_, children) => any child in children { child.has_placeholder_at(kind, id, depth - 1) }
+    :section(_, inner) => inner.has_placeholder_at(kind, id, depth - 1)
+    :placeholder(own_kind, own_id) => own_kind == kind and own_id == id and depth == 0
+  }
+}
+
+// Each list, object, section and placeholder counts as a level.
+pub fn Fragment.levels(self) -> Size {
+  claim every room: Int { (result <= room) == @fits_in(room) }
+
+  match self {
+    :scalar(_) => 0
+    :group(_, children) => {
+      levels = children.map(child => child.levels())
+      prove every index, child in children {
+        every room: Int { (levels[index] <= room) == child.fits_in(room) }
+      }
+
+      1 + (levels.max() else 0)
+    }
     :section(_, inner) => 1 + inner.levels()
     :placeholder(_, _) => 1
+  }
+}
+
+// Whether the fragment has at most `room` levels.
+pub spec fn Fragment.fits_in(self, room: Int) -> Bool {
+  match self {
+    :scalar(_) => room >= 0
+    :group(_, children) => room >= 1 and every child in children { child.fits_in(room - 1) }
+    :section(_, inner) => room >= 1 and inner.fits_in(room - 1)
+    :placeholder(_, _) => room >= 1
   }
 }
