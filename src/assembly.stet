@@ -1,5 +1,7 @@
 // Takes in a stream's chunks, and refuses any that breaks the stream's rules.
-import ./chunk { Chunk, Event, Time, max_stream_depth, root_id }
+part proofs/assembly
+
+import ./chunk { Chunk, Event, Time, chunks_for, is_in_time_order, max_stream_depth, root_id }
 import ./fragment { Id, Kind }
 
 // `position` is how many chunks came before this one.
@@ -19,7 +21,14 @@ pub type Assembly {
   pub readonly slots: Map<Id, Slot>,
   pub readonly chunk_count: Size = 0,
   pub readonly now: Time = 0,
+  pub readonly history: ProofOnly<List<Chunk>> = proof_only([]),  // the chunks that were accepted
 }
+  claim @history.size == @chunk_count and @now == (@history.last()?.at else 0)
+  claim is_in_time_order(@history)
+  // The slots hold every chunk that was accepted, and no others.
+  claim is_record_of(@slots, @history)
+  // Every placeholder hangs from the whole response, so none of its chunks is out of reach.
+  claim is_rooted(@slots)
   // Nothing ever follows the chunk that settles a placeholder.
   claim every _, slot in @slots {
     every index in 0..slot.arrivals.size - 1 { slot.arrivals[index].event is :add(_) }
@@ -81,7 +90,7 @@ pub spec fn Assembly.has_room_for(self, event: Event, depth: Int) -> Bool {
 pub fn Assembly.accept(edit self, take chunk: Chunk) {
   claim succeeds == (old self).allows(old chunk)
   claim if (old @slots).get(old chunk.id) is some(slot) and slot.is_settled() { fails }
-  claim if fails { identical(self, old self) }
+  claim if fails { identical(self, old self) } else { @history == old @history + [old chunk] }
 
   // What has arrived stays as it is, and the chunk goes to its own placeholder.
   claim if succeeds {
@@ -103,6 +112,7 @@ pub fn Assembly.accept(edit self, take chunk: Chunk) {
   if not takes(target.kind, chunk.event) { fail Refusal.wrong_kind(chunk.id, target.kind) }
 
   put_all(edit @slots, @new_slots(chunk))
+  @history = proof_only(@history + [chunk])
   @slots[chunk.id].arrivals.push(Arrival {
     position: @chunk_count,
     at: chunk.at,
@@ -111,6 +121,8 @@ pub fn Assembly.accept(edit self, take chunk: Chunk) {
 
   @chunk_count += 1
   @now = chunk.at
+  proof step_keeps_record(old @slots, @slots, old @history, old chunk)
+  proof step_keeps_root(old @slots, @slots, old @history, old chunk)
 }
 
 fn put_all(edit slots: Map<Id, Slot>, added: Map<Id, Slot>) {
@@ -141,6 +153,12 @@ fn Assembly.new_slots(self, chunk: Chunk) -> Map<Id, Slot> {
   claim if succeeds {
     every id: Id {
       if chunk.event.has_placeholder(id) { result.has(id) }
+    }
+  }
+
+  claim if succeeds {
+    every id, slot in result {
+      slot.parent == chunk.id and introduces(chunk.event, @slots[chunk.id].depth, id, slot)
     }
   }
 
@@ -186,6 +204,38 @@ fn Assembly.second_mention(self, holder: Id, mentioned: Id) -> Refusal {
 }
 
 pub fn Assembly.open_count(self) -> Size { @slots.count((_, slot) => not slot.is_settled()) }
+
+pub spec fn is_record_of(slots: Map<Id, Slot>, history: [Chunk]) -> Bool {
+  (every past in history { slots.has(past.id) })
+    and every id, slot in slots { slot.records(history, id) }
+}
+
+// Whether the arrivals are just this placeholder's chunks, in order, each with its true position.
+pub spec fn Slot.records(self, history: [Chunk], id: Id) -> Bool {
+  own = chunks_for(history, id)
+  @arrivals.size == own.size and every index, arrival in @arrivals {
+    own[index] == Chunk { at: arrival.at, id, event: arrival.event }
+      and history.get(arrival.position) == own[index]
+      and arrival.event.suits(@kind)
+  }
+}
+
+pub spec fn is_rooted(slots: Map<Id, Slot>) -> Bool {
+  slots.has(root_id) and every id, slot in slots { slot.is_attached(slots, id) }
+}
+
+// Whether this is the whole response's slot, or one of its parent's chunks introduced it.
+pub spec fn Slot.is_attached(self, slots: Map<Id, Slot>, id: Id) -> Bool {
+  parent_id = @parent else return id == root_id and @kind is :value and @depth == 0
+  parent = slots.get(parent_id) else return false
+  any arrival in parent.arrivals { introduces(arrival.event, parent.depth, id, self) }
+}
+
+// Whether the event, which is `depth` levels down, has the slot's placeholder where the slot says.
+pub spec fn introduces(event: Event, depth: Int, id: Id, slot: Slot) -> Bool {
+  event.content() is some(content)
+    and content.has_placeholder_at(slot.kind, id, slot.depth - depth - 1)
+}
 
 // Whether a chunk for `outer` has the placeholder `inner` in it.
 pub spec fn contains(slots: Map<Id, Slot>, outer: Id, inner: Id) -> Bool {

@@ -86,3 +86,7 @@ pub spec fn Event.mention_count(self, id: Id) -> Int {
 pub spec fn Event.suits(self, kind: Kind) -> Bool {
   if kind is :value { self is :value(_) | :error(_) } else { self is not :value(_) }
 }
+
+pub spec fn chunks_for(chunks: [Chunk], id: Id) -> [Chunk] { chunks.filter(next => next.id == id) }
+
+pub spec fn is_in_time_order(chunks: [Chunk]) -> Bool { chunks.sorted((a, b) => a.at < b.at) }
