@@ -1,6 +1,6 @@
 // The chunks that have arrived, joined into one tree that remembers when each part came.
 import json
-import ./assembly { Assembly }
+import ./assembly { Assembly, Slot }
 import ./chunk { Time, root_id }
 import ./fragment { Fragment, Id, Kind, Need, Shape }
 import ./place { Place }
@@ -22,9 +22,15 @@ pub type Part =
   | missing(Source)
   | failed(Failure)
 
-pub fn join(received: Assembly) -> Part { join_placeholder(received, root_id, place.top()) }
+pub fn join(received: Assembly) -> Part {
+  claim is_joined_slot(received, result, root_id, place.top())
+
+  join_placeholder(received, root_id, place.top())
+}
 
 fn join_fragment(received: Assembly, content: Fragment, here: Frozen<Place>) -> Part {
+  claim is_joined(received, result, content, here)
+
   match content {
     :scalar(text) => :scalar(text)
     :group(shape, children) => :group(shape, List.filled_by(children.size, index => {
@@ -36,10 +42,19 @@ fn join_fragment(received: Assembly, content: Fragment, here: Frozen<Place>) -> 
 }
 
 fn join_placeholder(received: Assembly, id: Id, here: Frozen<Place>) -> Part {
+  claim is_joined_slot(received, result, id, here)
+
   slot = received.slots[id]
   source = Source { id, kind: slot.kind, place: here }
   var items = List<Part>(), rest = Part.missing(source)
-  for arrival in slot.arrivals {
+  for index, arrival in slot.arrivals {
+    invariant every done, part in items { is_joined_item(received, part, source, done) }
+    invariant if rest is :missing(_) {
+      rest == :missing(source) and items.size == index
+    } else {
+      is_rest(rest, slot, items.size, source) and items.size == index - 1
+    }
+
     at = arrival.at
     match arrival.event {
       :value(content) => return :arrived(source, at, join_fragment(received, content, here))
@@ -77,4 +92,72 @@ fn Part.write(self, edit out: Text) {
       out.add(json.object().put("$error", failure.message).put("part", pointer).finish())
     }
   }
+}
+
+// Whether the part is the fragment, with what has arrived in place of each placeholder.
+pub spec fn is_joined(
+  received: Assembly,
+  part: Part,
+  content: Fragment,
+  here: Frozen<Place>,
+) -> Bool {
+  match content {
+    :scalar(text) => part == :scalar(text)
+    :group(shape, children) => {
+      :group(own_shape, parts) = part else return false
+      own_shape == shape and parts.size == children.size and every index, inner in parts {
+        is_joined(received, inner, children[index], place.below(here, shape.child_name(index)))
+      }
+    }
+    :section(need, inside) => {
+      :section(own_need, own_place, inner) = part else return false
+      own_need == need and own_place == here and is_joined(received, inner, inside, here)
+    }
+    :placeholder(_, id) => is_joined_slot(received, part, id, here)
+  }
+}
+
+// Whether the part is all that has arrived for the placeholder, with the time of each chunk.
+pub spec fn is_joined_slot(received: Assembly, part: Part, id: Id, here: Frozen<Place>) -> Bool {
+  slot = received.slots.get(id) else return false
+  source = Source { id, kind: slot.kind, place: here }
+  match part {
+    :arrived(own, at, inner) => {
+      [only] = slot.arrivals else return false
+      :value(content) = only.event else return false
+      own == source and at == only.at and is_joined(received, inner, content, here)
+    }
+    :streamed(own, ended, children) => {
+      count = if ended is none { children.size - 1 } else { children.size }
+      own == source
+        and slot.kind is :list
+        and 0 <= count <= slot.arrivals.size
+        and (every index in 0..count { is_joined_item(received, children[index], source, index) })
+        and if ended is some(at) {
+          slot.arrivals[count..] is [last] and last.event is :end and last.at == at
+        } else {
+          is_rest(children[count], slot, count, source)
+        }
+    }
+    else => slot.kind is :value and is_rest(part, slot, 0, source)
+  }
+}
+
+pub spec fn is_joined_item(received: Assembly, part: Part, list: Source, index: Int) -> Bool {
+  slot = received.slots.get(list.id) else return false
+  arrival = slot.arrivals.get(index) else return false
+  :add(content) = arrival.event else return false
+  :arrived(item, at, inner) = part else return false
+  item == Source { id: list.id, kind: :value, place: place.below(list.place, "{index}") }
+    and at == arrival.at
+    and is_joined(received, inner, content, item.place)
+}
+
+// Whether the part stands for what follows the slot's first `count` arrivals: nothing, or an error.
+pub spec fn is_rest(part: Part, slot: Slot, count: Int, source: Source) -> Bool {
+  if slot.arrivals.size == count { return part == :missing(source) }
+  last = slot.arrivals.last() else return false
+  :error(message) = last.event else return false
+  slot.arrivals.size == count + 1
+    and part == :failed(Failure { source, position: last.position, at: last.at, message })
 }
