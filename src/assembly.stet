@@ -206,8 +206,9 @@ fn Assembly.second_mention(self, holder: Id, mentioned: Id) -> Refusal {
 pub fn Assembly.open_count(self) -> Size { @slots.count((_, slot) => not slot.is_settled()) }
 
 pub spec fn is_record_of(slots: Map<Id, Slot>, history: [Chunk]) -> Bool {
-  (every past in history { slots.has(past.id) })
-    and every id, slot in slots { slot.records(history, id) }
+  (every position, past in history {
+    slots.get(past.id) is some(holder) and holder.has_position(position)
+  }) and every id, slot in slots { slot.records(history, id) }
 }
 
 // Whether the arrivals are just this placeholder's chunks, in order, each with its true position.
@@ -218,6 +219,10 @@ pub spec fn Slot.records(self, history: [Chunk], id: Id) -> Bool {
       and history.get(arrival.position) == own[index]
       and arrival.event.suits(@kind)
   }
+}
+
+pub spec fn Slot.has_position(self, position: Int) -> Bool {
+  any arrival in @arrivals { arrival.position == position }
 }
 
 pub spec fn is_rooted(slots: Map<Id, Slot>) -> Bool {

@@ -1,7 +1,9 @@
 // The chunks that have arrived, joined into one tree that remembers when each part came.
+part proofs/response
+
 import json
 import ./assembly { Assembly, Slot }
-import ./chunk { Time, root_id }
+import ./chunk { Chunk, Time, chunks_for, root_id }
 import ./fragment { Fragment, Id, Kind, Need, Shape }
 import ./place { Place }
 
@@ -23,7 +25,7 @@ pub type Part =
   | failed(Failure)
 
 pub fn join(received: Assembly) -> Part {
-  claim is_joined_slot(received, result, root_id, place.top())
+  claim is_whole(received, result)
 
   join_placeholder(received, root_id, place.top())
 }
@@ -94,6 +96,10 @@ fn Part.write(self, edit out: Text) {
   }
 }
 
+pub spec fn is_whole(received: Assembly, part: Part) -> Bool {
+  is_joined_slot(received, part, root_id, place.top())
+}
+
 // Whether the part is the fragment, with what has arrived in place of each placeholder.
 pub spec fn is_joined(
   received: Assembly,
@@ -160,4 +166,43 @@ pub spec fn is_rest(part: Part, slot: Slot, count: Int, source: Source) -> Bool 
   :error(message) = last.event else return false
   slot.arrivals.size == count + 1
     and part == :failed(Failure { source, position: last.position, at: last.at, message })
+}
+
+// Whether the part has a trace of the chunk: its time, and for an error its message and position.
+pub spec fn Part.shows(self, sent: Chunk, position: Int) -> Bool {
+  match self {
+    :scalar(_) | :missing(_) => false
+    :failed(failure) => failure.position == position and failure.chunk() == sent
+    :section(_, _, inner) => inner.shows(sent, position)
+    :group(_, children) => any child in children { child.shows(sent, position) }
+    :arrived(source, at, inner) => (source.id == sent.id
+        and at == sent.at
+        and sent.event is :value(_) | :add(_))
+      or inner.shows(sent, position)
+    :streamed(source, ended, children) => (source.id == sent.id
+        and ended == sent.at
+        and sent.event is :end)
+      or any child in children { child.shows(sent, position) }
+  }
+}
+
+pub spec fn Failure.chunk(self) -> Chunk {
+  Chunk { at: @at, id: @source.id, event: :error(@message) }
+}
+
+// Every chunk that was accepted is in the joined response.
+pub proof fn no_chunk_is_lost(received: Assembly, whole: Part, position: Int) {
+  require is_whole(received, whole), 0 <= position < received.history.size
+  claim whole.shows(received.history[position], position)
+
+  own_slot_shows(received, position)
+  root_shows(received, received.history[position].id, received.history[position], position)
+}
+
+// Every failure in the joined response is the chunk that came at its position.
+pub proof fn no_failure_is_invented(received: Assembly, whole: Part, failure: Failure) {
+  require is_whole(received, whole), whole.shows(failure.chunk(), failure.position)
+  claim received.history.get(failure.position) == failure.chunk()
+
+  failure_was_sent(received, whole, :placeholder(:value, root_id), place.top(), failure)
 }
