@@ -4,6 +4,7 @@ import ./failures
 import ./fragment { Need }
 import ./place { Place }
 import ./response { Failure, Part, Source }
+import ./usability { came_before, has_all_by, holds_up, lacks }
 
 // What a part needs. All of it had arrived by `until`, apart from `missing`, and `latest` is what
 // it was waiting for just before then.
@@ -51,6 +52,8 @@ fn Wait.include(edit self, take other: Wait) {
 // Adds the part's sections to `found`, and returns what the section around it has to wait for.
 fn survey(part: Part, context: Context, edit found: List<Section>) -> Wait {
   claim is_wait_for(result, part, context.earliest)
+  claim is_blame_for(result, part, context.earliest)
+  claim every source: Source { result.missing.has(source) == lacks(part, source) }
   claim if part is :arrived(_, at, _) { at <= max(context.earliest, result.until) }
 
   match part {
@@ -70,13 +73,24 @@ fn survey(part: Part, context: Context, edit found: List<Section>) -> Wait {
     }
     :group(_, children) => {
       var wait = Wait {}
-      for child in children { wait.include(survey(child, context, edit found)) }
+      for index, child in children {
+        invariant is_blame_for(wait, :group(:list, children[..index]), context.earliest)
+
+        wait.include(survey(child, context, edit found))
+      }
+
       wait
     }
     :streamed(rest, ended, children) => {
       var wait = Wait {}, behind = context
       for index, child in children {
         invariant is_wait_for(wait, :group(:list, children[..index]), context.earliest)
+        invariant is_blame_for(wait, :streamed(rest, none, children[..index]), context.earliest)
+        invariant every time: Time {
+          (behind.earliest < time)
+            == (context.earliest < time and came_before(children, index, time))
+        }
+
         invariant context.earliest <= behind.earliest <= max(context.earliest, wait.until)
 
         wait.include(survey(child, behind, edit found))
@@ -97,6 +111,8 @@ fn survey_section(
   edit found: List<Section>,
 ) -> Wait {
   claim is_wait_for(result, content, context.earliest)
+  claim is_blame_for(result, content, context.earliest)
+  claim every source: Source { result.missing.has(source) == lacks(content, source) }
 
   // The section's wait ends no sooner and no later than it's in place with all that it needs.
   claim found.get((old found).size) is some(section) and every time: Time {
@@ -121,15 +137,13 @@ spec fn is_wait_for(wait: Wait, part: Part, start: Time) -> Bool {
 
 spec fn Wait.is_over_by(self, time: Time) -> Bool { @missing.size == 0 and @until <= time }
 
-// Whether everything in the part, outside its optional sections, had arrived by then.
-spec fn has_all_by(part: Part, time: Time) -> Bool {
-  match part {
-    :scalar(_) => true
-    :missing(_) | :failed(_) => false
-    :section(need, _, inner) => need is :optional or has_all_by(inner, time)
-    :arrived(_, at, inner) => at <= time and has_all_by(inner, time)
-    :group(_, children) => every child in children { has_all_by(child, time) }
-    :streamed(_, ended, children) => not (ended is some(at) and at > time)
-      and every child in children { has_all_by(child, time) }
+// After `start`, nothing holds the part up past the wait's end, and whatever does just then is
+// blamed.
+spec fn is_blame_for(wait: Wait, part: Part, start: Time) -> Bool {
+  every source: Source {
+    wait.latest.has(source) == (wait.until > start and holds_up(part, source, wait.until))
+      and every time: Time {
+        if time > start and holds_up(part, source, time) { time <= wait.until }
+      }
   }
 }
