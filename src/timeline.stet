@@ -4,7 +4,10 @@ import ./failures
 import ./fragment { Need }
 import ./place { Place }
 import ./response { Failure, Part, Source }
-import ./usability { came_before, has_all_by, holds_up, lacks }
+import ./usability {
+  Delivery, Site, Surroundings, additions, came_before, has_all_by, holds_up, lacks, sites,
+  sites_in, sites_in_items,
+}
 
 // What a part needs. All of it had arrived by `until`, apart from `missing`, and `latest` is what
 // it was waiting for just before then.
@@ -21,18 +24,51 @@ pub fn Section.usable_at(self) -> Time? {
 
 // Returns the whole response, and then each section that's known so far, in document order.
 pub fn sections(whole: Part) -> List<Section> {
+  claim describe(result, sites(whole))
+
   var found = List<Section>()
-  context = Context { loss: failures.first_escaping(whole) }
+  context = Context {}.within(whole)
   _ = survey_section(:required, place.top(), whole, context, edit found)
   found
 }
 
 // What a part gets from those around it: it couldn't be sent before `earliest`, due to `cause`.
-data Context { earliest: Time = 0, cause: Source? = none, loss: Failure? }
+type Context {
+  earliest: Time = 0,
+  cause: Source? = none,
+  loss: Failure? = none,
+  around: ProofOnly<Surroundings> = proof_only(Surroundings {}),
+}
+  claim every time: Int { @around.is_in_place_by(time) == (@earliest <= time) }
+  claim every source: Source {
+    (@cause == source) == @around.is_held_up_by(source, @earliest)
+  }
+  claim is_first_loss(@loss, @around)
+
+// `scope` is the whole response, or an optional section's content.
+fn Context.within(self, scope: Part) -> Context {
+  claim result.around == @around.within(scope) and result.earliest == @earliest
+
+  loss = failures.earlier(@loss, failures.first_escaping(scope))
+  Context { ..self, loss, around: proof_only(@around.within(scope)) }
+}
 
 // A chunk that came at the earliest time possible may have been held back, so it isn't to blame.
 fn Context.after(self, source: Source, at: Time) -> Context {
-  if at > @earliest { Context { ..self, earliest: at, cause: source } } else { self }
+  claim result.around == @around.behind([Delivery { source, at }])
+  claim result.earliest == max(@earliest, at)
+
+  around: ProofOnly<Surroundings> = proof_only(@around.behind([Delivery { source, at }]))
+  prove every other: Source {
+    every time: Time {
+      around.is_held_up_by(other, time)
+        == (@around.is_held_up_by(other, time)
+          or (other == source and time == at and @around.is_in_place_by(at - 1)))
+    }
+  }
+
+  if at <= @earliest { return Context { ..self, around } }
+  Context { ..self, earliest: at, cause: source, around }
 }
 
 fn Context.wait_for(self, source: Source, at: Time) -> Wait {
@@ -54,6 +90,7 @@ fn survey(part: Part, context: Context, edit found: List<Section>) -> Wait {
   claim is_wait_for(result, part, context.earliest)
   claim is_blame_for(result, part, context.earliest)
   claim every source: Source { result.missing.has(source) == lacks(part, source) }
+  claim adds(old found, found, sites_in(part, context.around))
   claim if part is :arrived(_, at, _) { at <= max(context.earliest, result.until) }
 
   match part {
@@ -62,8 +99,7 @@ fn survey(part: Part, context: Context, edit found: List<Section>) -> Wait {
     :failed(failure) => Wait { missing: [failure.source] }
     :section(:required, here, inner) => survey_section(:required, here, inner, context, edit found)
     :section(:optional, here, inner) => {
-      loss = failures.earlier(context.loss, failures.first_escaping(inner))
-      _ = survey_section(:optional, here, inner, Context { ..context, loss }, edit found)
+      _ = survey_section(:optional, here, inner, context.within(inner), edit found)
       Wait {}
     }
     :arrived(source, at, inner) => {
@@ -75,6 +111,7 @@ fn survey(part: Part, context: Context, edit found: List<Section>) -> Wait {
       var wait = Wait {}
       for index, child in children {
         invariant is_blame_for(wait, :group(:list, children[..index]), context.earliest)
+        invariant adds(old found, found, sites_in(:group(:list, children[..index]), context.around))
 
         wait.include(survey(child, context, edit found))
       }
@@ -92,6 +129,8 @@ fn survey(part: Part, context: Context, edit found: List<Section>) -> Wait {
         }
 
         invariant context.earliest <= behind.earliest <= max(context.earliest, wait.until)
+        invariant behind.around == context.around.behind(additions(children[..index]))
+        invariant adds(old found, found, sites_in_items(children, index, context.around))
 
         wait.include(survey(child, behind, edit found))
         if child is :arrived(item, at, _) { behind = behind.after(item, at) }
@@ -119,13 +158,43 @@ fn survey_section(
     section.wait.is_over_by(time) == (context.earliest <= time and has_all_by(content, time))
   }
 
+  spec site = Site { place: here, need, content, around: context.around }
+  claim adds(old found, found, [site] + sites_in(content, context.around))
+
   position = found.size
   inside = survey(content, context, edit found)
   var wait = Wait { until: context.earliest }
   if context.cause is some(cause) { wait.latest.push(cause) }
   wait.include(inside)
+  prove Section { place: here, need, wait, loss: context.loss }.describes(site)
   found.insert(position, Section { place: here, need, wait, loss: context.loss })
   inside
+}
+
+pub spec fn describe(found: [Section], expected: [Site]) -> Bool {
+  found.size == expected.size and every index, site in expected { found[index].describes(site) }
+}
+
+pub spec fn Section.describes(self, site: Site) -> Bool {
+  opaque
+  @place == site.place
+    and @need == site.need
+    and is_first_loss(@loss, site.around)
+    and (every time: Time { @wait.is_over_by(time) == site.is_complete_by(time) })
+    and every source: Source {
+      @wait.missing.has(source) == lacks(site.content, source)
+        and @wait.latest.has(source) == site.is_held_up_by(source, @wait.until)
+    }
+}
+
+spec fn is_first_loss(loss: Failure?, around: Surroundings) -> Bool {
+  (if loss is some(own) { around.is_lost_to(own) }) and every other: Failure {
+    if around.is_lost_to(other) { loss is some(first) and first.position <= other.position }
+  }
+}
+
+spec fn adds(before: [Section], after: [Section], expected: [Site]) -> Bool {
+  before.is_prefix_of(after) and describe(after[before.size..], expected)
 }
 
 // From `start` on, the wait is over at just those times when the part has all that it needs.
