@@ -1,4 +1,7 @@
 // Works out when each section became usable, and what it waited for.
+part proofs/timeline
+
+import ./assembly { Assembly }
 import ./chunk { Time }
 import ./failures
 import ./fragment { Need }
@@ -32,6 +35,24 @@ pub fn sections(whole: Part) -> List<Section> {
   found
 }
 
+// A section is usable from the time that's reported until its loss, and at no other time.
+pub proof fn usable_just_when_reported(received: Assembly, whole: Part, index: Int) {
+  require response.is_whole(received, whole), 0 <= index < sites(whole).size
+
+  spec site = sites(whole)[index]
+  spec section = sections(whole)[index]
+  claim if section.usable_at() is some(start) { site.is_usable_at(start) }
+  claim every time: Time {
+    site.is_usable_at(time)
+      == (section.usable_at() is some(start)
+        and start <= time
+        and not (section.loss is some(loss) and loss.at <= time))
+  }
+
+  unfold section.describes(site)
+  losses_are_in_time_order(received, whole, site)
+}
+
 // What a part gets from those around it: it couldn't be sent before `earliest`, due to `cause`.
 type Context {
   earliest: Time = 0,
@@ -43,6 +64,7 @@ type Context {
   claim every source: Source {
     (@cause == source) == @around.is_held_up_by(source, @earliest)
   }
+  claim (@cause is none) == (@earliest == 0)
   claim is_first_loss(@loss, @around)
 
 // `scope` is the whole response, or an optional section's content.
@@ -181,6 +203,7 @@ pub spec fn Section.describes(self, site: Site) -> Bool {
     and @need == site.need
     and is_first_loss(@loss, site.around)
     and (every time: Time { @wait.is_over_by(time) == site.is_complete_by(time) })
+    and @wait.latest.is_empty() == (@wait.until == 0)
     and every source: Source {
       @wait.missing.has(source) == lacks(site.content, source)
         and @wait.latest.has(source) == site.is_held_up_by(source, @wait.until)
@@ -209,7 +232,7 @@ spec fn Wait.is_over_by(self, time: Time) -> Bool { @missing.size == 0 and @unti
 // After `start`, nothing holds the part up past the wait's end, and whatever does just then is
 // blamed.
 spec fn is_blame_for(wait: Wait, part: Part, start: Time) -> Bool {
-  every source: Source {
+  wait.latest.is_empty() == (wait.until <= start) and every source: Source {
     wait.latest.has(source) == (wait.until > start and holds_up(part, source, wait.until))
       and every time: Time {
         if time > start and holds_up(part, source, time) { time <= wait.until }
