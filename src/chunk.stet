@@ -90,3 +90,10 @@ pub spec fn Event.suits(self, kind: Kind) -> Bool {
 pub spec fn chunks_for(chunks: [Chunk], id: Id) -> [Chunk] { chunks.filter(next => next.id == id) }
 
 pub spec fn is_in_time_order(chunks: [Chunk]) -> Bool { chunks.sorted((a, b) => a.at < b.at) }
+
+// How many places the placeholder stands in, in all of the chunks.
+pub spec fn mention_count(chunks: [Chunk], id: Id) -> Int {
+  claim result >= 0 and (result > 0) == any next in chunks { next.event.has_placeholder(id) }
+
+  chunks.sum(next => next.event.mention_count(id))
+}

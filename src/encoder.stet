@@ -1,21 +1,29 @@
 // Cuts a result into chunks, as its plan says.
+part proofs/encoder
+
 import json
-import ./chunk { Chunk, Event, Time, root_id }
-import ./fragment { Fragment, Id, Need }
+import ./chunk { Chunk, Event, Time, chunks_for, mention_count, root_id }
+import ./fragment { Fragment, Id, Kind, Need, Shape }
 import ./plan { Plan }
+import ./sending { are_parents_first, is_each_in_time_order }
 
 type Encoder { chunks: List<Chunk> = [], last_id: Id = root_id }
 
 // Returns the chunks in the order that they're sent.
 pub fn encode(original: json.Node, timing: Plan) -> List<Chunk> {
+  claim sending.is_in_order(result)
+
   var encoder = Encoder {}
   shell = encoder.cut_part(Spot { node: original, plan: timing, depth: 0 }, 0)
+  spec rest = encoder.since(Encoder {})
   var chunks = take encoder.chunks
   chunks.insert(0, Chunk { at: 0, id: root_id, event: :value(shell) })
-
-  // Each chunk is ahead of those for the placeholders in it, and the sort keeps that order in a
-  // tie.
-  chunks.sort_by_int(next => next.at)
+  spec made = no_chunks(root_id, root_id).then([chunks[0]], rest)
+  proof placeholder_is_served(:value, root_id, 0)
+  proof chunk_is_served(no_chunks(root_id, root_id), :value, 0, chunks[0], rest)
+  prove made.chunks == chunks
+  sending.sort(edit chunks)
+  proof sorted_batch_is_in_order(made, chunks)
   chunks
 }
 
@@ -33,6 +41,8 @@ fn Spot.section(self) -> Need? {
 
 // Returns what stands for the part in a chunk that's sent at `now`, and adds chunks for the rest.
 fn Encoder.cut_part(edit self, spot: Spot, now: Time) -> Fragment {
+  claim @has_served(old self, result, now)
+
   entry = spot.plan.entry
   is_here = entry.ready <= now and entry.error is none
   content = if is_here { @cut_content(spot, now) } else { @defer(spot, max(now, entry.ready)) }
@@ -40,31 +50,51 @@ fn Encoder.cut_part(edit self, spot: Spot, now: Time) -> Fragment {
 }
 
 fn Encoder.defer(edit self, spot: Spot, at: Time) -> Fragment {
+  claim @has_served(old self, result, at)
+
   id = @new_id()
   position = @chunks.size
+  spec before = self
   event: Event = if spot.plan.entry.error is some(message) {
     :error(message)
   } else {
     :value(@cut_content(spot, at))
   }
 
+  proof placeholder_is_served(:value, id, at)
+  proof chunk_is_served(no_chunks(id, id), :value, at, Chunk { at, id, event }, @since(before))
+  spec whole = no_chunks(id, id).then([Chunk { at, id, event }], @since(before))
   @chunks.insert(position, Chunk { at, id, event })
+  prove @since(old self) == whole
   :placeholder(:value, id)
 }
 
 fn Encoder.cut_content(edit self, spot: Spot, now: Time) -> Fragment {
+  claim @has_served(old self, result, now)
+
   match spot.node.value() {
     :list(items) if spot.plan.entry.is_streamed => @stream_items(spot, items, now)
     :list(items) => {
       var children = List<Fragment>()
-      for index, item in items { children.push(@cut_part(spot.child("{index}", item), now)) }
+      for index, item in items {
+        invariant @has_served(old self, :group(:list, children), now)
+
+        spec before = self
+        children.push(@cut_part(spot.child("{index}", item), now))
+        proof child_is_added(old self, before, self, children, now)
+      }
+
       :group(:list, children)
     }
     :object(members) => {
       var names = List<Text>(), children = List<Fragment>()
       for member in members {
+        invariant @has_served(old self, :group(:list, children), now)
+
+        spec before = self
         names.push(member.name)
         children.push(@cut_part(spot.child(member.name, member.value), now))
+        proof child_is_added(old self, before, self, children, now)
       }
 
       :group(:object(names), children)
@@ -74,19 +104,32 @@ fn Encoder.cut_content(edit self, spot: Spot, now: Time) -> Fragment {
 }
 
 fn Encoder.stream_items(edit self, spot: Spot, items: json.Items, now: Time) -> Fragment {
+  claim @has_served(old self, result, now)
+
   id = @new_id()
   var at = now
   for index, node in items {
+    invariant @has_served(old self, :placeholder(:list, id), now) and now <= at
+    invariant every own in chunks_for(@since(old self).chunks, id) { own.at <= at }
+
+    spec before = self
     item = spot.child("{index}", node)
 
     // An optional item mustn't hold up the list, so if it's late, it's added as a placeholder.
     if item.section() != :optional { at = max(at, item.plan.entry.ready) }
     position = @chunks.size
     content = @cut_part(item, at)
+    spec inside = @since(before)
     @chunks.insert(position, Chunk { at, id, event: :add(content) })
+    proof chunk_is_served(before.since(old self), :list, now, @chunks[position], inside)
+    prove @since(old self) == before.since(old self).then([@chunks[position]], inside)
   }
 
+  spec done = @since(old self)
   @chunks.push(Chunk { at, id, event: :end })
+  proof nothing_to_serve(:end, @last_id, at)
+  proof chunk_is_served(done, :list, now, Chunk { at, id, event: :end }, @since(self))
+  prove @since(old self) == done.then([Chunk { at, id, event: :end }], @since(self))
   :placeholder(:list, id)
 }
 

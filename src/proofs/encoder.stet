@@ -1,0 +1,127 @@
+// Why the chunks for a result's parts can be put together without disturbing each other.
+part of encoder
+
+// Some chunks that were made together, and the numbers from `first_id` to `last_id` that they took.
+spec data Batch { chunks: List<Chunk>, first_id: Int, last_id: Int }
+
+spec fn Encoder.since(self, before: Encoder) -> Batch {
+  Batch {
+    chunks: @chunks[min(before.chunks.size, @chunks.size)..],
+    first_id: before.last_id + 1,
+    last_id: @last_id,
+  }
+}
+
+// Whether all that has changed is that a batch was added for `stand_in`, which is sent at `now`.
+spec fn Encoder.has_served(self, before: Encoder, stand_in: Fragment, now: Time) -> Bool {
+  batch = @since(before)
+  @chunks == before.chunks + batch.chunks and batch.serves(:value(stand_in), now)
+}
+
+spec fn Batch.has_id(self, id: Id) -> Bool { @first_id <= id <= @last_id }
+
+// Whether the batch can follow `holder`, which is sent at `now`. Each of its numbers stands in just
+// one place, in the holder or in one of its own chunks, and no other number is used.
+spec fn Batch.serves(self, holder: Event, now: Time) -> Bool {
+  opaque
+  @first_id <= @last_id + 1
+    and (every next in @chunks { @has_id(next.id) and next.at >= now })
+    and (every id: Id {
+      holder.mention_count(id) + mention_count(@chunks, id) == if @has_id(id) { 1 } else { 0 }
+    })
+    and are_parents_first(@chunks)
+    and is_each_in_time_order(@chunks)
+}
+
+spec fn Batch.then(self, between: [Chunk], other: Batch) -> Batch {
+  Batch { chunks: @chunks + between + other.chunks, first_id: @first_id, last_id: other.last_id }
+}
+
+spec fn no_chunks(first_id: Int, last_id: Int) -> Batch { Batch { chunks: [], first_id, last_id } }
+
+proof fn nothing_to_serve(holder: Event, last_id: Id, now: Time) {
+  require every id: Id { not holder.has_placeholder(id) }
+  claim no_chunks(last_id + 1, last_id).serves(holder, now)
+}
+
+proof fn placeholder_is_served(kind: Kind, id: Id, now: Time) {
+  claim no_chunks(id, id).serves(:value(:placeholder(kind, id)), now)
+}
+
+proof fn batch_keeps_to_itself(batch: Batch, holder: Event, now: Time) {
+  require batch.serves(holder, now)
+  claim batch.first_id <= batch.last_id + 1
+  claim every next in batch.chunks { batch.has_id(next.id) and next.at >= now }
+  claim every id: Id {
+    if holder.has_placeholder(id) { batch.has_id(id) }
+  }
+
+  claim every next in batch.chunks {
+    every id: Id {
+      if next.event.has_placeholder(id) { batch.has_id(id) }
+    }
+  }
+
+  unfold batch.serves(holder, now)
+}
+
+proof fn child_is_served(
+  done: Batch,
+  shape: Shape,
+  children: List<Fragment>,
+  more: Batch,
+  now: Time,
+) {
+  require children.size > 0, more.first_id == done.last_id + 1
+  require done.serves(:value(:group(shape, children[..children.size - 1])), now)
+  require more.serves(:value(children[children.size - 1]), now)
+  claim done.then([], more).serves(:value(:group(shape, children)), now)
+
+  batch_keeps_to_itself(done, :value(:group(shape, children[..children.size - 1])), now)
+  batch_keeps_to_itself(more, :value(children[children.size - 1]), now)
+}
+
+proof fn chunk_is_served(done: Batch, kind: Kind, now: Time, next: Chunk, more: Batch) {
+  spec holder = Event.value(:placeholder(kind, next.id))
+
+  require more.first_id == done.last_id + 1, now <= next.at
+  require done.serves(holder, now), more.serves(next.event, next.at)
+  require every own in chunks_for(done.chunks, next.id) { own.at <= next.at }
+
+  spec whole = done.then([next], more)
+  claim whole.serves(holder, now)
+  claim chunks_for(whole.chunks, next.id) == chunks_for(done.chunks, next.id) + [next]
+
+  batch_keeps_to_itself(done, holder, now)
+  batch_keeps_to_itself(more, next.event, next.at)
+  prove holder.has_placeholder(next.id)
+  filter_none(more.chunks, other => other.id == next.id)
+  prove are_parents_first(whole.chunks)
+  prove is_each_in_time_order(whole.chunks)
+}
+
+proof fn child_is_added(
+  start: Encoder,
+  before: Encoder,
+  after: Encoder,
+  children: List<Fragment>,
+  now: Time,
+) {
+  require children.size > 0
+  require before.has_served(start, :group(:list, children[..children.size - 1]), now)
+  require after.has_served(before, children[children.size - 1], now)
+  claim after.has_served(start, :group(:list, children), now)
+
+  child_is_served(before.since(start), :list, children, after.since(before), now)
+  prove after.since(start) == before.since(start).then([], after.since(before))
+}
+
+proof fn sorted_batch_is_in_order(made: Batch, sent: [Chunk]) {
+  require made.serves(:value(:placeholder(:value, root_id)), 0)
+  require is_permutation(sent, made.chunks), chunk.is_in_time_order(sent), are_parents_first(sent)
+  claim sending.is_in_order(sent)
+
+  prove every id: Id { mention_count(sent, id) == mention_count(made.chunks, id) } by {
+    permutation_sum(sent, made.chunks, next => next.event.mention_count(id))
+  }
+}
