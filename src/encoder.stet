@@ -4,14 +4,17 @@ part proofs/encoder
 import json
 import ./chunk { Chunk, Event, Time, chunks_for, mention_count, root_id }
 import ./fragment { Fragment, Id, Kind, Need, Shape }
-import ./plan { Plan }
+import ./outline { Content, Outline, added_by, is_content_sent, is_deferred, is_item_sent, is_sent }
+import ./plan { Entry, Plan }
 import ./sending { are_parents_first, is_each_in_time_order }
 
 type Encoder { chunks: List<Chunk> = [], last_id: Id = root_id }
 
 // Returns the chunks in the order that they're sent.
 pub fn encode(original: json.Node, timing: Plan) -> List<Chunk> {
+  proved require original.is_in_fully_parsed_doc()
   claim sending.is_in_order(result)
+  claim planned(original, timing).is_sent_in(result)
 
   var encoder = Encoder {}
   shell = encoder.cut_part(Spot { node: original, plan: timing, depth: 0 }, 0)
@@ -23,6 +26,7 @@ pub fn encode(original: json.Node, timing: Plan) -> List<Chunk> {
   proof chunk_is_served(no_chunks(root_id, root_id), :value, 0, chunks[0], rest)
   prove made.chunks == chunks
   sending.sort(edit chunks)
+  prove made.is_in(chunks) and rest.is_in(chunks)
   proof sorted_batch_is_in_order(made, chunks)
   chunks
 }
@@ -39,8 +43,47 @@ fn Spot.section(self) -> Need? {
   if @depth == 1 { @plan.entry.section else Need.required } else { @plan.entry.section }
 }
 
+// The result as a tree, with the plan's entry for each part.
+pub spec fn planned(original: json.Node, timing: Plan) -> Outline {
+  Spot { node: original, plan: timing, depth: 0 }.outline(original.depth_left())
+}
+
+// `room` is how many more levels the parser allowed.
+spec fn Spot.outline(self, room: Int) -> Outline {
+  decreases (room, 1)
+
+  content: Content = match @node.value() {
+    :list(_) => :group(:list, @children(room))
+    :object(members) =>
+      :group(:object(members.list().map(member => Text(member.name))), @children(room))
+    else => :scalar(@node.json())
+  }
+
+  Outline { entry: Entry { ..@plan.entry, section: @section() }, content }
+}
+
+spec fn Spot.children(self, room: Int) -> [Outline] {
+  decreases (room, 0)
+
+  if room <= 0 { return [] }
+  match @node.value() {
+    :list(items) => range_list(0, items.remaining_offsets().size)
+      .map(index => @child("{index}", items.nth(index)).outline(room - 1))
+    :object(members) =>
+      members.list().map(member => @child(member.name, member.value).outline(room - 1))
+    else => []
+  }
+}
+
+spec fn Spot.part(self) -> Outline { @outline(@node.depth_left()) }
+
 // Returns what stands for the part in a chunk that's sent at `now`, and adds chunks for the rest.
 fn Encoder.cut_part(edit self, spot: Spot, now: Time) -> Fragment {
+  proved require spot.node.is_in_fully_parsed_doc()
+  claim every sent: List<Chunk> {
+    if @since(old self).is_in(sent) { is_sent(spot.part(), result, now, sent) }
+  }
+
   claim @has_served(old self, result, now)
 
   entry = spot.plan.entry
@@ -50,6 +93,11 @@ fn Encoder.cut_part(edit self, spot: Spot, now: Time) -> Fragment {
 }
 
 fn Encoder.defer(edit self, spot: Spot, at: Time) -> Fragment {
+  proved require spot.node.is_in_fully_parsed_doc()
+  claim every sent: List<Chunk> {
+    if @since(old self).is_in(sent) { is_deferred(spot.part(), result, at, sent) }
+  }
+
   claim @has_served(old self, result, at)
 
   id = @new_id()
@@ -70,17 +118,30 @@ fn Encoder.defer(edit self, spot: Spot, at: Time) -> Fragment {
 }
 
 fn Encoder.cut_content(edit self, spot: Spot, now: Time) -> Fragment {
+  proved require spot.node.is_in_fully_parsed_doc()
+  claim every sent: List<Chunk> {
+    if @since(old self).is_in(sent) { is_content_sent(spot.part(), result, now, sent) }
+  }
+
   claim @has_served(old self, result, now)
 
+  spec parts = spot.children(spot.node.depth_left())
   match spot.node.value() {
     :list(items) if spot.plan.entry.is_streamed => @stream_items(spot, items, now)
     :list(items) => {
       var children = List<Fragment>()
       for index, item in items {
+        invariant is_rest_of(_rest, items, index) and children.size == index
+        invariant every sent: List<Chunk> {
+          if @since(old self).is_in(sent) { are_sent(parts, children, now, sent) }
+        }
+
         invariant @has_served(old self, :group(:list, children), now)
 
         spec before = self
         children.push(@cut_part(spot.child("{index}", item), now))
+        prove identical(item, items.nth(index))
+        prove parts[index] == spot.child("{index}", item).part()
         proof child_is_added(old self, before, self, children, now)
       }
 
@@ -88,12 +149,19 @@ fn Encoder.cut_content(edit self, spot: Spot, now: Time) -> Fragment {
     }
     :object(members) => {
       var names = List<Text>(), children = List<Fragment>()
-      for member in members {
+      for index, member in members.list() {
+        invariant names == members.list()[..index].map(done => Text(done.name))
+          and children.size == index
+        invariant every sent: List<Chunk> {
+          if @since(old self).is_in(sent) { are_sent(parts, children, now, sent) }
+        }
+
         invariant @has_served(old self, :group(:list, children), now)
 
         spec before = self
         names.push(member.name)
         children.push(@cut_part(spot.child(member.name, member.value), now))
+        prove parts[index] == spot.child(member.name, member.value).part()
         proof child_is_added(old self, before, self, children, now)
       }
 
@@ -104,13 +172,29 @@ fn Encoder.cut_content(edit self, spot: Spot, now: Time) -> Fragment {
 }
 
 fn Encoder.stream_items(edit self, spot: Spot, items: json.Items, now: Time) -> Fragment {
+  proved require spot.node.is_in_fully_parsed_doc()
+  proved require spot.plan.entry.is_streamed and identical(spot.node.value(), :list(items))
+  claim every sent: List<Chunk> {
+    if @since(old self).is_in(sent) { is_content_sent(spot.part(), result, now, sent) }
+  }
+
   claim @has_served(old self, result, now)
 
   id = @new_id()
   var at = now
+  spec parts = spot.children(spot.node.depth_left())
   for index, node in items {
+    spec own = chunks_for(@since(old self).chunks, id)
+
+    invariant is_rest_of(_rest, items, index)
+      and own.size == index
+      and at == added_by(parts, index, now)
+    invariant every sent: List<Chunk> {
+      if @since(old self).agrees_from(id + 1, sent) { are_added(parts, own, now, sent) }
+    }
+
     invariant @has_served(old self, :placeholder(:list, id), now) and now <= at
-    invariant every own in chunks_for(@since(old self).chunks, id) { own.at <= at }
+    invariant every addition in own { addition.at <= at }
 
     spec before = self
     item = spot.child("{index}", node)
@@ -123,6 +207,8 @@ fn Encoder.stream_items(edit self, spot: Spot, items: json.Items, now: Time) -> 
     @chunks.insert(position, Chunk { at, id, event: :add(content) })
     proof chunk_is_served(before.since(old self), :list, now, @chunks[position], inside)
     prove @since(old self) == before.since(old self).then([@chunks[position]], inside)
+    prove identical(node, items.nth(index))
+    prove parts[index] == item.part()
   }
 
   spec done = @since(old self)

@@ -33,6 +33,15 @@ spec fn Batch.serves(self, holder: Event, now: Time) -> Bool {
     and is_each_in_time_order(@chunks)
 }
 
+// Whether the stream has the batch's chunks, and no others for the same placeholders.
+spec fn Batch.is_in(self, sent: [Chunk]) -> Bool { @agrees_from(@first_id, sent) }
+
+spec fn Batch.agrees_from(self, first_id: Int, sent: [Chunk]) -> Bool {
+  every id: Id {
+    if first_id <= id <= @last_id { chunks_for(sent, id) == chunks_for(@chunks, id) }
+  }
+}
+
 spec fn Batch.then(self, between: [Chunk], other: Batch) -> Batch {
   Batch { chunks: @chunks + between + other.chunks, first_id: @first_id, last_id: other.last_id }
 }
@@ -76,9 +85,13 @@ proof fn child_is_served(
   require done.serves(:value(:group(shape, children[..children.size - 1])), now)
   require more.serves(:value(children[children.size - 1]), now)
   claim done.then([], more).serves(:value(:group(shape, children)), now)
+  claim every sent: List<Chunk> {
+    if done.then([], more).is_in(sent) { done.is_in(sent) and more.is_in(sent) }
+  }
 
   batch_keeps_to_itself(done, :value(:group(shape, children[..children.size - 1])), now)
   batch_keeps_to_itself(more, :value(children[children.size - 1]), now)
+  batches_stay_apart(done, [], more)
 }
 
 proof fn chunk_is_served(done: Batch, kind: Kind, now: Time, next: Chunk, more: Batch) {
@@ -91,11 +104,16 @@ proof fn chunk_is_served(done: Batch, kind: Kind, now: Time, next: Chunk, more: 
   spec whole = done.then([next], more)
   claim whole.serves(holder, now)
   claim chunks_for(whole.chunks, next.id) == chunks_for(done.chunks, next.id) + [next]
+  claim every sent: List<Chunk> {
+    if whole.agrees_from(next.id + 1, sent) {
+      done.agrees_from(next.id + 1, sent) and more.is_in(sent)
+    }
+  }
 
   batch_keeps_to_itself(done, holder, now)
   batch_keeps_to_itself(more, next.event, next.at)
   prove holder.has_placeholder(next.id)
-  filter_none(more.chunks, other => other.id == next.id)
+  batches_stay_apart(done, [next], more)
   prove are_parents_first(whole.chunks)
   prove is_each_in_time_order(whole.chunks)
 }
@@ -111,6 +129,11 @@ proof fn child_is_added(
   require before.has_served(start, :group(:list, children[..children.size - 1]), now)
   require after.has_served(before, children[children.size - 1], now)
   claim after.has_served(start, :group(:list, children), now)
+  claim every sent: List<Chunk> {
+    if after.since(start).is_in(sent) {
+      before.since(start).is_in(sent) and after.since(before).is_in(sent)
+    }
+  }
 
   child_is_served(before.since(start), :list, children, after.since(before), now)
   prove after.since(start) == before.since(start).then([], after.since(before))
@@ -123,5 +146,38 @@ proof fn sorted_batch_is_in_order(made: Batch, sent: [Chunk]) {
 
   prove every id: Id { mention_count(sent, id) == mention_count(made.chunks, id) } by {
     permutation_sum(sent, made.chunks, next => next.event.mention_count(id))
+  }
+}
+
+proof fn batches_stay_apart(done: Batch, between: [Chunk], more: Batch) {
+  require every next in done.chunks { next.id <= done.last_id }
+  require every next in between { next.id <= done.last_id }
+  require every next in more.chunks { next.id > done.last_id }
+  claim every id: Id {
+    chunks_for(done.then(between, more).chunks, id)
+      == if id <= done.last_id {
+        chunks_for(done.chunks, id) + chunks_for(between, id)
+      } else {
+        chunks_for(more.chunks, id)
+      }
+  }
+}
+
+// Whether `rest` is what's left of the items after the first `count`.
+spec fn is_rest_of(rest: json.Items, items: json.Items, count: Int) -> Bool {
+  left = rest.remaining_offsets().size
+  rest.is_parsed()
+    and count + left == items.remaining_offsets().size
+    and every index in 0..left { identical(rest.nth(index), items.nth(count + index)) }
+}
+
+spec fn are_sent(parts: [Outline], stand_ins: [Fragment], now: Time, sent: [Chunk]) -> Bool {
+  stand_ins.size <= parts.size
+    and every index, stand_in in stand_ins { is_sent(parts[index], stand_in, now, sent) }
+}
+
+spec fn are_added(items: [Outline], additions: [Chunk], start: Time, sent: [Chunk]) -> Bool {
+  additions.size <= items.size and every index, addition in additions {
+    is_item_sent(items[index], addition, added_by(items, index + 1, start), sent)
   }
 }
