@@ -51,6 +51,7 @@ pub spec fn planned(original: json.Node, timing: Plan) -> Outline {
 // `room` is how many more levels the parser allowed.
 spec fn Spot.outline(self, room: Int) -> Outline {
   decreases (room, 1)
+  claim room < 0 or result.fits_in(room)
 
   content: Content = match @node.value() {
     :list(_) => :group(:list, @children(room))
@@ -64,6 +65,7 @@ spec fn Spot.outline(self, room: Int) -> Outline {
 
 spec fn Spot.children(self, room: Int) -> [Outline] {
   decreases (room, 0)
+  claim every child in result { child.fits_in(room - 1) }
 
   if room <= 0 { return [] }
   match @node.value() {

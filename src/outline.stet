@@ -11,6 +11,12 @@ pub spec fn Outline.is_streamed(self) -> Bool {
   @entry.is_streamed and @content is :group(:list, _)
 }
 
+// Whether nothing in the part is more than `levels` below it.
+pub spec fn Outline.fits_in(self, levels: Int) -> Bool {
+  :group(_, children) = @content else return levels >= 0
+  levels >= 0 and every child in children { child.fits_in(levels - 1) }
+}
+
 pub spec fn Outline.is_sent_in(self, chunks: [Chunk]) -> Bool {
   [first] = chunks_for(chunks, root_id) else return false
   first.at == 0 and first.event is :value(shell) and is_sent(self, shell, 0, chunks)
