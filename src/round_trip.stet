@@ -1,6 +1,6 @@
 // What's proved of the whole way from a parsed result, through its chunks, to what's assembled.
 // Writing the chunks as lines and parsing those again is only tested.
-part proofs/acceptance
+part proofs/acceptance, proofs/rebuilding
 
 import json
 import ./assembly { Assembly }
@@ -8,7 +8,9 @@ import ./chunk { Chunk, Time, chunks_for, max_stream_depth, mention_count, root_
 import ./encoder
 import ./fragment { Fragment, Id, Kind }
 import ./outline { Outline, added_by, is_content_sent, is_sent, unmarked }
-import ./plan { Plan, max_result_depth }
+import ./place { Place }
+import ./plan { Entry, Plan, max_result_depth }
+import ./response { Part, is_joined }
 import ./sending
 
 // Whether the value was parsed within the limit on a result's depth.
@@ -38,4 +40,131 @@ pub proof fn every_placeholder_is_settled(original: json.Node, timing: Plan, rec
   prove every id, slot in received.slots { slot.is_settled() } by {
     slot_is_complete(received, received.history, id)
   }
+}
+
+// Whether `whole` is what `join` gives once all of the result's chunks have been accepted.
+pub spec fn is_round_trip(
+  original: json.Node,
+  timing: Plan,
+  received: Assembly,
+  whole: Part,
+) -> Bool {
+  is_result(original)
+    and encoder.encode(original, timing) returns _
+    and received.history == encoder.encode(original, timing)
+    and response.is_whole(received, whole)
+}
+
+// The joined response has the result's values, and the plan's sections and failures, each in its
+// place.
+pub proof fn response_follows_the_plan(
+  original: json.Node,
+  timing: Plan,
+  received: Assembly,
+  whole: Part,
+) {
+  require is_round_trip(original, timing, received, whole)
+  claim is_delivered(encoder.planned(original, timing), whole, 0)
+
+  prove every id, _ in received.slots { has_one_kind(received, id) } by {
+    slot_has_one_kind(received, id)
+  }
+
+  whole_is_rebuilt(received, encoder.planned(original, timing), whole)
+}
+
+// No part is sent before it's ready, or later than it has to be. `path` has the part's index in
+// each list or object around it.
+pub proof fn every_part_is_on_time(
+  original: json.Node,
+  timing: Plan,
+  received: Assembly,
+  whole: Part,
+  path: [Int],
+  time: Time,
+) {
+  require is_round_trip(original, timing, received, whole)
+
+  spec planned = encoder.planned(original, timing)
+  claim has_come_by(whole, path, time) == can_go_by(planned, path, time)
+
+  response_follows_the_plan(original, timing, received, whole)
+  if whole is :arrived(_, _, content) { part_is_on_time(planned, content, 0, path, time) }
+}
+
+// Whether the part at `path`, or its failure, had arrived by then.
+pub spec fn has_come_by(part: Part, path: [Int], time: Time) -> Bool {
+  match part {
+    :scalar(_) => path.is_empty()
+    :missing(_) => false
+    :failed(failure) => path.is_empty() and failure.at <= time
+    :section(_, _, inner) => has_come_by(inner, path, time)
+    :arrived(_, at, inner) => at <= time and has_come_by(inner, path, time)
+    :group(_, children) | :streamed(_, _, children) => {
+      index = path.first() else return true
+      0 <= index < children.size and has_come_by(children[index], path[1..], time)
+    }
+  }
+}
+
+// Whether the part at `path` is ready by then, along with the parts around it and the items ahead
+// of those in streamed lists. Nothing inside a failing part can ever go.
+pub spec fn can_go_by(planned: Outline, path: [Int], time: Time) -> Bool {
+  if planned.entry.ready > time { return false }
+  index = path.first() else return true
+  :group(_, children) = planned.content else return false
+  planned.entry.error is none
+    and 0 <= index < children.size
+    and can_go_by(children[index], path[1..], time)
+    and if planned.is_streamed() {
+      every ahead in 0..index { lets_pass_by(children[ahead], time) }
+    }
+}
+
+pub spec fn lets_pass_by(item: Outline, time: Time) -> Bool {
+  item.entry.section == :optional or item.entry.ready <= time
+}
+
+// Whether the part came at `at`, in a chunk of its own.
+pub spec fn is_delivered(planned: Outline, part: Part, at: Time) -> Bool {
+  part is :arrived(_, own_at, inner) and own_at == at and is_rebuilt(planned, inner, at)
+}
+
+// Whether the part is the one that was planned, in a place that was sent at `now`.
+pub spec fn is_rebuilt(planned: Outline, part: Part, now: Time) -> Bool {
+  inner = without_mark(part, planned.entry) else return false
+  due = max(now, planned.entry.ready)
+  if planned.entry.error is some(message) {
+    inner is :failed(failure) and failure.at == due and failure.message == message
+  } else if due == now {
+    is_content_rebuilt(planned, inner, now)
+  } else {
+    inner is :arrived(_, at, content) and at == due and is_content_rebuilt(planned, content, at)
+  }
+}
+
+pub spec fn is_content_rebuilt(planned: Outline, part: Part, now: Time) -> Bool {
+  match planned.content {
+    :scalar(text) => part is :scalar(own) and own == text
+    :group(_, items) if planned.is_streamed() => {
+      :streamed(_, ended, parts) = part else return false
+      ended == added_by(items, items.size, now)
+        and parts.size == items.size
+        and every index, item in items {
+          is_delivered(item, parts[index], added_by(items, index + 1, now))
+        }
+    }
+    :group(shape, children) => {
+      :group(own_shape, parts) = part else return false
+      own_shape == shape
+        and parts.size == children.size
+        and every index, child in children { is_rebuilt(child, parts[index], now) }
+    }
+  }
+}
+
+// Takes off the section's mark that the entry calls for, and is none if that isn't there.
+pub spec fn without_mark(part: Part, entry: Entry) -> Part? {
+  if entry.section is none { return part }
+  if part is :section(need, _, inner) and entry.section == need { inner } else { none }
 }
