@@ -101,6 +101,22 @@ pub fn Shape.write<T>(self, children: [T], edit out: Text, write_child: fn(T, ed
   out.push(if self is :list { ']' } else { '}' })
 }
 
+// The JSON of a list or an object, given that of each child.
+pub spec fn Shape.around(self, values: [List<u8>]) -> [u8] {
+  if self is :list { "[" + @listed(values) + "]" } else { "\{" + @listed(values) + "}" }
+}
+
+pub spec fn Shape.listed(self, values: [List<u8>]) -> [u8] {
+  value = values.last() else return []
+  index = values.size - 1
+  comma = if index > 0 { "," } else { "" }
+  if self is :object(names) and names.get(index) is some(name) {
+    @listed(values[..index]) + comma + json.quoted(name) + ":" + value
+  } else {
+    @listed(values[..index]) + comma + value
+  }
+}
+
 // A placeholder in a fragment, which has `depth` levels around it.
 pub data Mention { kind: Kind, id: Id, depth: Size }
 

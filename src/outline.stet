@@ -11,6 +11,19 @@ pub spec fn Outline.is_streamed(self) -> Bool {
   @entry.is_streamed and @content is :group(:list, _)
 }
 
+// The part's JSON, with no whitespace.
+pub spec fn Outline.text(self) -> [u8] {
+  match @content {
+    :scalar(text) => text.bytes
+    :group(shape, children) => shape.around(children.map(child => child.text()))
+  }
+}
+
+pub spec fn Outline.has_failure(self) -> Bool {
+  @entry.error is not none
+    or (@content is :group(_, children) and any child in children { child.has_failure() })
+}
+
 // Whether nothing in the part is more than `levels` below it.
 pub spec fn Outline.fits_in(self, levels: Int) -> Bool {
   :group(_, children) = @content else return levels >= 0

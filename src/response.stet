@@ -74,12 +74,16 @@ fn join_placeholder(received: Assembly, id: Id, here: Frozen<Place>) -> Part {
 
 // Returns the part as JSON, with a marker for whatever is missing or has failed.
 pub fn Part.json(self) -> Text {
+  claim if @is_intact() { result == @text() }
+
   var out = ""
   @write(edit out)
   out
 }
 
 fn Part.write(self, edit out: Text) {
+  claim if @is_intact() { out == old out + @text() }
+
   match self {
     :scalar(text) => out.add(text)
     :group(shape, children) => shape.write(children, edit out, Part.write)
@@ -93,6 +97,27 @@ fn Part.write(self, edit out: Text) {
       pointer = failure.source.place.pointer()
       out.add(json.object().put("$error", failure.message).put("part", pointer).finish())
     }
+  }
+}
+
+// Whether nothing in the part is missing or has failed.
+pub spec fn Part.is_intact(self) -> Bool {
+  match self {
+    :scalar(_) => true
+    :missing(_) | :failed(_) => false
+    :section(_, _, inner) | :arrived(_, _, inner) => inner.is_intact()
+    :group(_, children) | :streamed(_, _, children) => every child in children { child.is_intact() }
+  }
+}
+
+// The JSON of a part that's intact.
+pub spec fn Part.text(self) -> [u8] {
+  match self {
+    :scalar(text) => text.bytes
+    :missing(_) | :failed(_) => []
+    :section(_, _, inner) | :arrived(_, _, inner) => inner.text()
+    :group(shape, children) => shape.around(children.map(child => child.text()))
+    :streamed(_, _, children) => Shape.list.around(children.map(child => child.text()))
   }
 }
 

@@ -6,6 +6,7 @@ import json
 import ./assembly { Assembly }
 import ./chunk { Chunk, Time, chunks_for, max_stream_depth, mention_count, root_id }
 import ./encoder
+import ./failures
 import ./fragment { Fragment, Id, Kind }
 import ./outline { Outline, added_by, is_content_sent, is_sent, unmarked }
 import ./place { Place }
@@ -71,6 +72,24 @@ pub proof fn response_follows_the_plan(
   }
 
   whole_is_rebuilt(received, encoder.planned(original, timing), whole)
+}
+
+// With no failures, the JSON that `assemble` prints is the result's, whatever else the plan says.
+pub proof fn original_comes_back(
+  original: json.Node,
+  timing: Plan,
+  received: Assembly,
+  whole: Part,
+) {
+  spec planned = encoder.planned(original, timing)
+
+  require is_round_trip(original, timing, received, whole), not planned.has_failure()
+
+  claim if failures.apply(whole).json() returns printed { printed == planned.text() }
+
+  response_follows_the_plan(original, timing, received, whole)
+  if whole is :arrived(_, _, content) { part_is_exact(planned, content, 0) }
+  prove is_exact(planned, whole)
 }
 
 // No part is sent before it's ready, or later than it has to be. `path` has the part's index in

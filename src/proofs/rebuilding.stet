@@ -187,3 +187,39 @@ proof fn list_waits_for_items(items: [Outline], count: Int, start: Time, time: T
   claim (added_by(items, count, start) <= time)
     == every index in 0..count { lets_pass_by(items[index], time) }
 }
+
+spec fn is_exact(planned: Outline, part: Part) -> Bool {
+  part.is_intact() and not failures.has_failure(part) and part.text() == planned.text()
+}
+
+proof fn part_is_exact(planned: Outline, part: Part, now: Time) {
+  require is_rebuilt(planned, part, now), not planned.has_failure()
+  claim is_exact(planned, part)
+
+  if without_mark(part, planned.entry) is some(inner) {
+    if planned.entry.ready <= now {
+      content_is_exact(planned, inner, now)
+    } else if inner is :arrived(_, at, content) {
+      content_is_exact(planned, content, at)
+    }
+
+    prove is_exact(planned, inner)
+  }
+}
+
+proof fn content_is_exact(planned: Outline, part: Part, now: Time) {
+  require is_content_rebuilt(planned, part, now), not planned.has_failure()
+  claim is_exact(planned, part)
+
+  if planned.content is :group(_, children) and part is :group(_, parts) | :streamed(_, _, parts) {
+    prove every index in 0..children.size { is_exact(children[index], parts[index]) } by {
+      if not planned.is_streamed() {
+        part_is_exact(children[index], parts[index], now)
+      } else if parts[index] is :arrived(_, at, item) {
+        part_is_exact(children[index], item, at)
+      }
+    }
+
+    prove parts.map(child => child.text()) == children.map(child => child.text())
+  }
+}
