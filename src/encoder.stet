@@ -5,14 +5,14 @@ import json
 import ./chunk { Chunk, Event, Time, chunks_for, mention_count, root_id }
 import ./fragment { Fragment, Id, Kind, Need, Shape }
 import ./outline { Content, Outline, added_by, is_content_sent, is_deferred, is_item_sent, is_sent }
-import ./plan { Entry, Plan }
+import ./plan { Entry, Plan, max_result_depth }
 import ./sending { are_parents_first, is_each_in_time_order }
 
 type Encoder { chunks: List<Chunk> = [], last_id: Id = root_id }
 
 // Returns the chunks in the order that they're sent.
 pub fn encode(original: json.Node, timing: Plan) -> List<Chunk> {
-  proved require original.is_in_fully_parsed_doc()
+  proved require is_result(original)
   claim sending.is_in_order(result)
   claim planned(original, timing).is_sent_in(result)
 
@@ -29,6 +29,11 @@ pub fn encode(original: json.Node, timing: Plan) -> List<Chunk> {
   prove made.is_in(chunks) and rest.is_in(chunks)
   proof sorted_batch_is_in_order(made, chunks)
   chunks
+}
+
+// Whether the value was parsed within the limit on a result's depth.
+pub spec fn is_result(original: json.Node) -> Bool {
+  original.is_in_fully_parsed_doc() and 0 <= original.depth_left() <= max_result_depth
 }
 
 // A part of the result, with its share of the plan.

@@ -5,7 +5,7 @@ part proofs/acceptance, proofs/rebuilding
 import json
 import ./assembly { Assembly }
 import ./chunk { Chunk, Time, chunks_for, max_stream_depth, mention_count, root_id }
-import ./encoder
+import ./encoder { is_result }
 import ./failures
 import ./fragment { Fragment, Id, Kind }
 import ./outline { Outline, added_by, is_content_sent, is_sent, unmarked }
@@ -13,11 +13,6 @@ import ./place { Place }
 import ./plan { Entry, Plan, max_result_depth }
 import ./response { Part, is_joined }
 import ./sending
-
-// Whether the value was parsed within the limit on a result's depth.
-pub spec fn is_result(original: json.Node) -> Bool {
-  original.is_in_fully_parsed_doc() and 0 <= original.depth_left() <= max_result_depth
-}
 
 // A reader accepts each chunk that `encode` writes, after those before it.
 pub proof fn every_chunk_is_accepted(original: json.Node, timing: Plan, received: Assembly) {
