@@ -1,5 +1,6 @@
 // These tests run the real main on a simulated machine.
 import server/scenarios { CommandResult, run_command, write_file }
+import ./stream_model
 
 const shell = `{"at":0,"id":0,"value":{"user":{"$wait":1},"ads":{"$optional":{"$wait":2}}}}` + "\n"
 const user = `{"at":40,"id":1,"value":"Ada"}` + "\n"
@@ -48,6 +49,23 @@ test "each way of going wrong has its own exit code" with scenarios {
         exit_code: 4,
         stderr: "deferred: the response is lost, since /user (#1) failed: no user\n",
       }
+  })
+}
+
+test "the exit code is the model's, wherever a stream is cut and viewed" with scenarios {
+  with_tool(() => {
+    for seed in 0..20 {
+      script = stream_model.random_script(seed)
+      size = script.times().size
+      for (kept, count) in [(size, size), (size, size / 2), (size - 1, size - 1), (size - 1, 0)] {
+        sent = script.first(kept)
+        shown = run_command("assemble --chunks {count}", input: sent.text())
+        expect shown.stdout == "{sent.first(count).view()}\n"
+        expect shown.exit_code == sent.exit_code(count)
+        expect run_command("report --chunks {count}", input: sent.text()).exit_code
+          == shown.exit_code
+      }
+    }
   })
 }
 
