@@ -139,11 +139,20 @@ pub fn Page.view(self, piece: Piece, time: Int) -> Text {
 
 pub data Verdict { pointer: Text, usable_at: Int?, replaced_at: Int?, blamed: List<Text> }
 
-pub fn Page.verdicts(self) -> List<Verdict> {
+// Whether the piece, or a placeholder for it, had been sent by then.
+fn Page.has_told_of(self, piece: Piece, time: Int) -> Bool {
+  is_addition = @pieces.any(outer => outer.form is :stream and @children(outer).has(piece))
+  has_placeholder = not is_addition or piece.mark is :optional
+  @exists(piece) and @prerequisites(piece).all(needed => {
+    needed.ready <= time or (needed == piece and has_placeholder)
+  })
+}
+
+pub fn Page.verdicts(self, now: Int) -> List<Verdict> {
   sections = @pieces.filter(
-    piece => @exists(piece) and (piece.path.size <= 1 or piece.mark is not :unmarked)
+    piece => (piece.path.size <= 1 or piece.mark is not :unmarked) and @has_told_of(piece, now)
   )
-  times = List.filled_by(last_time + 1, time => Int(time))
+  times = List.filled_by(now + 1, time => Int(time))
   sections.map(section => {
     needs = @needs(section)
     usable_at = times.find_where(time => {

@@ -65,10 +65,13 @@ fn verdict(section: timeline.Section) -> Verdict {
   }
 }
 
-test "each section's times, and the parts to blame, are the model's" {
+test "at every moment, each section's times and the parts to blame are the model's" {
   for seed in 0..1000 {
     page = model.random_page(u32(seed), has_failures: seed % 2 == 0)
-    reading = stream.read(encoded(page.result_json(), page.plan_json()), Point {})
-    expect timeline.sections(reading.response).map(verdict) == page.verdicts()
+    sent = encoded(page.result_json(), page.plan_json())
+    for at in 0..=model.last_time {
+      reading = stream.read(sent, Point { at })
+      expect timeline.sections(reading.response).map(verdict) == page.verdicts(at)
+    }
   }
 }
