@@ -15,6 +15,31 @@ test "no message breaks out of its frame" (at: Time, id: Id, message: Text) {
   expect parse(sent.line()) == sent
 }
 
+// Turns any fragment into one that a result could give, with JSON scalars and a name for each
+// member.
+fn made_valid(content: Fragment) -> Fragment {
+  match content {
+    :scalar(text) => :scalar(json.quote(text))
+    :group(:list, children) => :group(:list, children.map(made_valid))
+    :group(:object(names), children) => {
+      distinct = List.filled_by(
+        children.size,
+        index => "$".repeat(index % 3) + (names.get(index) else "") + "-{index}",
+      )
+      :group(:object(distinct), children.map(made_valid))
+    }
+    :section(need, inner) => :section(need, made_valid(inner))
+    :placeholder(_, _) => content
+  }
+}
+
+test "any chunk reads back from its one line" (at: Time, id: Id, drawn: Fragment) {
+  content = made_valid(drawn)
+  sent = Chunk { at, id, event: each(Event.value(content), :add(content), :end) }
+  expect sent.line().count("\n") == 1
+  expect parse(sent.line()) == sent
+}
+
 test "a malformed chunk is refused" {
   line = each(
     `[]`,

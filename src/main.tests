@@ -83,6 +83,16 @@ test "encode writes a stream, or says which file is wrong" with scenarios {
   })
 }
 
+test "awkward numbers, strings and names come back exactly, even indented" with scenarios {
+  with_tool(() => {
+    original = `{"z":[1,2,1,1],"$wait":{"$$":1e400,"$":-0.0},"":"\ud83d\n","a":[1.50E+3,{},[]]}`
+    write_file("plan", `{"/z":{"stream":true},"/z/1":{"ready":2},"/$wait/$":{"ready":1}}`)
+    sent = run_command("encode - plan", input: original).stdout
+    expect run_command("assemble", input: sent) == printed(original)
+    expect run_command("assemble --pretty", input: sent).stdout.words().list().join("") == original
+  })
+}
+
 const home: [u8] = embed "../examples/home.json"
 const home_plan: [u8] = embed "../examples/home.plan.json"
 

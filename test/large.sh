@@ -58,6 +58,7 @@ awk 'BEGIN {
 for stream in whole chain; do
   "$PROGRAM" assemble "$stream" > assembled
   cmp result assembled
+  [ "$("$PROGRAM" assemble "$stream" --pretty | tr -d ' \n')" = "$(cat result)" ]
   "$PROGRAM" report "$stream" > report
 done
 echo "{\"at\":0,\"id\":0,\"value\":[$(cat result)]}" > deeper
