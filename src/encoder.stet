@@ -61,7 +61,7 @@ spec fn Spot.outline(self, room: Int) -> Outline {
   content: Content = match @node.value() {
     :list(_) => :group(:list, @children(room))
     :object(members) =>
-      :group(:object(members.list().map(member => Text(member.name))), @children(room))
+      :group(:object(member_list(members).map(member => Text(member.name))), @children(room))
     else => :scalar(@node.json())
   }
 
@@ -77,9 +77,13 @@ spec fn Spot.children(self, room: Int) -> [Outline] {
     :list(items) => range_list(0, items.remaining_offsets().size)
       .map(index => @child("{index}", items.nth(index)).outline(room - 1))
     :object(members) =>
-      members.list().map(member => @child(member.name, member.value).outline(room - 1))
+      member_list(members).map(member => @child(member.name, member.value).outline(room - 1))
     else => []
   }
+}
+
+spec fn member_list(members: json.Members) -> [json.Member] {
+  range_list(0, members.remaining_offsets().size).map(index => members.nth(index))
 }
 
 spec fn Spot.part(self) -> Outline { @outline(@node.depth_left()) }
@@ -126,66 +130,86 @@ fn Encoder.defer(edit self, spot: Spot, at: Time) -> Fragment {
 
 fn Encoder.cut_content(edit self, spot: Spot, now: Time) -> Fragment {
   proved require spot.node.is_in_fully_parsed_doc()
-  claim every sent: List<Chunk> {
-    if @since(old self).is_in(sent) { is_content_sent(spot.part(), result, now, sent) }
-  }
+  claim @has_cut_content(old self, spot.part(), result, now)
 
-  claim @has_served(old self, result, now)
-
-  spec parts = spot.children(spot.node.depth_left())
   match spot.node.value() {
     :list(items) if spot.plan.entry.is_streamed => @stream_items(spot, items, now)
-    :list(items) => {
-      var children = List<Fragment>()
-      for index, item in items {
-        invariant is_rest_of(_rest, items, index) and children.size == index
-        invariant every sent: List<Chunk> {
-          if @since(old self).is_in(sent) { are_sent(parts, children, now, sent) }
-        }
-
-        invariant @has_served(old self, :group(:list, children), now)
-
-        spec before = self
-        children.push(@cut_part(spot.child("{index}", item), now))
-        prove identical(item, items.nth(index))
-        prove parts[index] == spot.child("{index}", item).part()
-        proof child_is_added(old self, before, self, children, now)
-      }
-
-      :group(:list, children)
-    }
-    :object(members) => {
-      var names = List<Text>(), children = List<Fragment>()
-      for index, member in members.list() {
-        invariant names == members.list()[..index].map(done => Text(done.name))
-          and children.size == index
-        invariant every sent: List<Chunk> {
-          if @since(old self).is_in(sent) { are_sent(parts, children, now, sent) }
-        }
-
-        invariant @has_served(old self, :group(:list, children), now)
-
-        spec before = self
-        names.push(member.name)
-        children.push(@cut_part(spot.child(member.name, member.value), now))
-        prove parts[index] == spot.child(member.name, member.value).part()
-        proof child_is_added(old self, before, self, children, now)
-      }
-
-      :group(:object(names), children)
-    }
+    :list(items) => @cut_items(spot, items, now)
+    :object(members) => @cut_members(spot, members, now)
     else => :scalar(spot.node.json())
   }
+}
+
+fn Encoder.cut_items(edit self, spot: Spot, items: json.Items, now: Time) -> Fragment {
+  proved require spot.node.is_in_fully_parsed_doc()
+  proved require not spot.plan.entry.is_streamed and identical(spot.node.value(), :list(items))
+  claim @has_cut_content(old self, spot.part(), result, now)
+
+  spec parts = spot.children(spot.node.depth_left())
+  var children = List<Fragment>()
+  for index, item in items {
+    invariant is_rest_of_items(_rest, items, index) and children.size == index
+    invariant every sent: List<Chunk> {
+      if @since(old self).is_in(sent) { are_sent(parts, children, now, sent) }
+    }
+
+    invariant @has_served(old self, :group(:list, children), now)
+
+    spec before = self
+    children.push(@cut_part(spot.child("{index}", item), now))
+    prove identical(item, items.nth(index))
+    prove parts[index] == spot.child("{index}", item).part()
+    proof child_is_added(old self, before, self, children, now)
+  }
+
+  :group(:list, children)
+}
+
+fn Encoder.cut_members(edit self, spot: Spot, members: json.Members, now: Time) -> Fragment {
+  proved require spot.node.is_in_fully_parsed_doc()
+  proved require identical(spot.node.value(), :object(members))
+  claim @has_cut_content(old self, spot.part(), result, now)
+
+  spec parts = spot.children(spot.node.depth_left())
+  var names = List<Text>(), children = List<Fragment>()
+  var rest = members
+  while next_member(edit rest) is some(member) {
+    invariant is_rest_of_members(rest, members, children.size)
+    invariant names == member_list(members)[..children.size].map(done => Text(done.name))
+    invariant every sent: List<Chunk> {
+      if @since(old self).is_in(sent) { are_sent(parts, children, now, sent) }
+    }
+
+    invariant @has_served(old self, :group(:list, children), now)
+
+    spec before = self
+    spec index = children.size
+    names.push(member.name)
+    children.push(@cut_part(spot.child(member.name, member.value), now))
+    prove identical(member, members.nth(index))
+    prove parts[index] == spot.child(member.name, member.value).part()
+    proof child_is_added(old self, before, self, children, now)
+  }
+
+  :group(:object(names), children)
+}
+
+// This is a function of its own because its claims are slow to prove inside a loop.
+fn next_member(edit rest: json.Members) -> json.Member? {
+  proved require rest.is_parsed()
+  claim if result is some(member) {
+    identical(member, (old rest).nth(0)) and is_rest_of_members(rest, old rest, 1)
+  } else {
+    (old rest).remaining_offsets().is_empty()
+  }
+
+  rest.next()
 }
 
 fn Encoder.stream_items(edit self, spot: Spot, items: json.Items, now: Time) -> Fragment {
   proved require spot.node.is_in_fully_parsed_doc()
   proved require spot.plan.entry.is_streamed and identical(spot.node.value(), :list(items))
-  claim every sent: List<Chunk> {
-    if @since(old self).is_in(sent) { is_content_sent(spot.part(), result, now, sent) }
-  }
-
-  claim @has_served(old self, result, now)
+  claim @has_cut_content(old self, spot.part(), result, now)
 
   id = @new_id()
   var at = now
@@ -193,7 +217,7 @@ fn Encoder.stream_items(edit self, spot: Spot, items: json.Items, now: Time) -> 
   for index, node in items {
     spec own = chunks_for(@since(old self).chunks, id)
 
-    invariant is_rest_of(_rest, items, index)
+    invariant is_rest_of_items(_rest, items, index)
       and own.size == index
       and at == added_by(parts, index, now)
     invariant every sent: List<Chunk> {

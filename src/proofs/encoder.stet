@@ -18,6 +18,19 @@ spec fn Encoder.has_served(self, before: Encoder, stand_in: Fragment, now: Time)
   @chunks == before.chunks + batch.chunks and batch.serves(:value(stand_in), now)
 }
 
+// Whether, besides that, any stream that has the batch sends the part's content as it should.
+spec fn Encoder.has_cut_content(
+  self,
+  before: Encoder,
+  part: Outline,
+  content: Fragment,
+  now: Time,
+) -> Bool {
+  @has_served(before, content, now) and every sent: List<Chunk> {
+    if @since(before).is_in(sent) { is_content_sent(part, content, now, sent) }
+  }
+}
+
 spec fn Batch.has_id(self, id: Id) -> Bool { @first_id <= id <= @last_id }
 
 // Whether the batch can follow `holder`, which is sent at `now`. Each of its numbers stands in just
@@ -164,11 +177,18 @@ proof fn batches_stay_apart(done: Batch, between: [Chunk], more: Batch) {
 }
 
 // Whether `rest` is what's left of the items after the first `count`.
-spec fn is_rest_of(rest: json.Items, items: json.Items, count: Int) -> Bool {
+spec fn is_rest_of_items(rest: json.Items, items: json.Items, count: Int) -> Bool {
   left = rest.remaining_offsets().size
   rest.is_parsed()
     and count + left == items.remaining_offsets().size
     and every index in 0..left { identical(rest.nth(index), items.nth(count + index)) }
+}
+
+spec fn is_rest_of_members(rest: json.Members, members: json.Members, count: Int) -> Bool {
+  left = rest.remaining_offsets().size
+  rest.is_parsed()
+    and count + left == members.remaining_offsets().size
+    and every index in 0..left { identical(rest.nth(index), members.nth(count + index)) }
 }
 
 spec fn are_sent(parts: [Outline], stand_ins: [Fragment], now: Time, sent: [Chunk]) -> Bool {
