@@ -22,11 +22,8 @@ pub fn encode(original: json.Node, timing: Plan) -> List<Chunk> {
   var chunks = take encoder.chunks
   chunks.insert(0, Chunk { at: 0, id: root_id, event: :value(shell) })
   spec made = no_chunks(root_id, root_id).then([chunks[0]], rest)
-  proof placeholder_is_served(:value, root_id, 0)
   proof chunk_is_served(no_chunks(root_id, root_id), :value, 0, chunks[0], rest)
-  prove made.chunks == chunks
   sending.sort(edit chunks)
-  prove made.is_in(chunks) and rest.is_in(chunks)
   proof sorted_batch_is_in_order(made, chunks)
   chunks
 }
@@ -120,11 +117,8 @@ fn Encoder.defer(edit self, spot: Spot, at: Time) -> Fragment {
     :value(@cut_content(spot, at))
   }
 
-  proof placeholder_is_served(:value, id, at)
   proof chunk_is_served(no_chunks(id, id), :value, at, Chunk { at, id, event }, @since(before))
-  spec whole = no_chunks(id, id).then([Chunk { at, id, event }], @since(before))
   @chunks.insert(position, Chunk { at, id, event })
-  prove @since(old self) == whole
   :placeholder(:value, id)
 }
 

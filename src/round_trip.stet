@@ -84,7 +84,6 @@ pub proof fn original_comes_back(
 
   response_follows_the_plan(original, timing, received, whole)
   if whole is :arrived(_, _, content) { part_is_exact(planned, content, 0) }
-  prove is_exact(planned, whole)
 }
 
 // No part is sent before it's ready, or later than it has to be. `path` has the part's index in

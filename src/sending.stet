@@ -12,7 +12,6 @@ pub fn sort(edit chunks: List<Chunk>) {
   claim every id: Id { chunks_for(chunks, id) == chunks_for(old chunks, id) }
 
   chunks.sort_by_int(next => next.at)
-  proof sort_keeps_parents_first(chunks, old chunks)
   prove every id: Id { chunks_for(chunks, id) == chunks_for(old chunks, id) } by {
     sort_keeps_own_order(chunks, old chunks, id)
   }

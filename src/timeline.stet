@@ -49,7 +49,6 @@ pub proof fn usable_just_when_reported(received: Assembly, whole: Part, index: I
         and not (section.loss is some(loss) and loss.at <= time))
   }
 
-  unfold section.describes(site)
   losses_are_in_time_order(received, whole, site)
 }
 
@@ -188,7 +187,6 @@ fn survey_section(
   var wait = Wait { until: context.earliest }
   if context.cause is some(cause) { wait.latest.push(cause) }
   wait.include(inside)
-  prove Section { place: here, need, wait, loss: context.loss }.describes(site)
   found.insert(position, Section { place: here, need, wait, loss: context.loss })
   inside
 }

@@ -57,11 +57,7 @@ proof fn part_is_resolved(
       if only.event is :value(content) {
         content_is_resolved(part, levels, content, only.at, left - 1, sent)
       }
-
-      prove is_complete(:value, id, left - 1, sent)
     }
-
-    prove is_resolved(inner, left, sent)
   }
 }
 
@@ -91,8 +87,6 @@ proof fn content_is_resolved(
           part_is_resolved(children[index], levels - 1, added, own[index].at, room - 1, sent)
         }
       }
-
-      prove is_complete(:list, id, room - 1, sent)
     }
   }
 }
@@ -144,8 +138,6 @@ proof fn prefix_for(done: [Chunk], sent: [Chunk], id: Id) {
   require done.is_prefix_of(sent)
   claim chunks_for(sent, id) == chunks_for(done, id) + chunks_for(sent[done.size..], id)
   claim mention_count(sent, id) == mention_count(done, id) + mention_count(sent[done.size..], id)
-
-  prove sent == done + sent[done.size..]
 }
 
 proof fn mentioned_has_slot(received: Assembly, position: Int, id: Id) {
@@ -172,7 +164,6 @@ proof fn next_is_allowed(received: Assembly, sent: [Chunk]) {
     next.event.mention_count(id) <= if received.slots.has(id) { 0 } else { 1 }
   } by {
     prefix_for(received.history, sent, id)
-    prefix_for([next], sent[received.history.size..], id)
     if received.slots.has(id) { slot_is_complete(received, sent, id) }
   }
 

@@ -36,22 +36,7 @@ proof fn step_keeps_record(
   require is_record_of(before, history), is_step(before, after, history.size, next)
   claim is_record_of(after, history + [next])
 
-  prove every id, slot in after { slot.records(history + [next], id) } by {
-    if before.get(id) is some(was) {
-      slot_keeps_record(was, slot, history, next, id)
-    } else {
-      filter_none(history + [next], past => past.id == id)
-    }
-  }
-}
-
-proof fn slot_keeps_record(before: Slot, after: Slot, history: [Chunk], next: Chunk, id: Id) {
-  require before.records(history, id)
-  require if id == next.id { is_added(before, after, history.size, next) } else { after == before }
-  claim after.records(history + [next], id)
-
-  prove chunks_for(history + [next], id)
-    == chunks_for(history, id) + if id == next.id { [next] } else { [] }
+  prove every id, slot in after { slot.records(history + [next], id) }
 }
 
 proof fn step_keeps_root(

@@ -66,10 +66,6 @@ proof fn nothing_to_serve(holder: Event, last_id: Id, now: Time) {
   claim no_chunks(last_id + 1, last_id).serves(holder, now)
 }
 
-proof fn placeholder_is_served(kind: Kind, id: Id, now: Time) {
-  claim no_chunks(id, id).serves(:value(:placeholder(kind, id)), now)
-}
-
 proof fn batch_keeps_to_itself(batch: Batch, holder: Event, now: Time) {
   require batch.serves(holder, now)
   claim batch.first_id <= batch.last_id + 1
@@ -83,8 +79,6 @@ proof fn batch_keeps_to_itself(batch: Batch, holder: Event, now: Time) {
       if next.event.has_placeholder(id) { batch.has_id(id) }
     }
   }
-
-  unfold batch.serves(holder, now)
 }
 
 proof fn child_is_served(
@@ -127,8 +121,6 @@ proof fn chunk_is_served(done: Batch, kind: Kind, now: Time, next: Chunk, more: 
   batch_keeps_to_itself(more, next.event, next.at)
   prove holder.has_placeholder(next.id)
   batches_stay_apart(done, [next], more)
-  prove are_parents_first(whole.chunks)
-  prove is_each_in_time_order(whole.chunks)
 }
 
 proof fn child_is_added(
@@ -149,17 +141,12 @@ proof fn child_is_added(
   }
 
   child_is_served(before.since(start), :list, children, after.since(before), now)
-  prove after.since(start) == before.since(start).then([], after.since(before))
 }
 
 proof fn sorted_batch_is_in_order(made: Batch, sent: [Chunk]) {
   require made.serves(:value(:placeholder(:value, root_id)), 0)
   require is_permutation(sent, made.chunks), chunk.is_in_time_order(sent), are_parents_first(sent)
   claim sending.is_in_order(sent)
-
-  prove every id: Id { mention_count(sent, id) == mention_count(made.chunks, id) } by {
-    permutation_sum(sent, made.chunks, next => next.event.mention_count(id))
-  }
 }
 
 proof fn batches_stay_apart(done: Batch, between: [Chunk], more: Batch) {

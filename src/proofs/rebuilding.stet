@@ -36,7 +36,6 @@ proof fn only_mention_gives_kind(content: Fragment, kind: Kind, id: Id, depth: I
   } else if content is :group(_, children)
       and children.find_where(child => child.has_placeholder_at(kind, id, depth - 1))
         is some(index) {
-    rest_are_zero(children.map(child => child.mention_count(id)), index)
     only_mention_gives_kind(children[index], kind, id, depth - 1)
   }
 }
@@ -46,7 +45,6 @@ proof fn slot_has_one_kind(received: Assembly, id: Id) {
   claim has_one_kind(received, id)
 
   slot = received.slots[id]
-  prove mention_count(received.history, id) <= if id == root_id { 0 } else { 1 }
   if slot.parent is some(parent_id)
       and received.slots.get(parent_id) is some(parent)
       and parent.arrivals.first_where(
@@ -154,6 +152,7 @@ proof fn part_is_on_time(planned: Outline, part: Part, now: Time, path: [Int], t
   decreases (path.size, 1)
   claim has_come_by(part, path, time) == can_go_by(planned, path, time)
 
+  // The content came either with the place around it, or in a chunk of its own.
   if without_mark(part, planned.entry) is some(inner) and planned.entry.error is none {
     if planned.entry.ready <= now {
       content_is_on_time(planned, inner, now, path, time)
@@ -170,6 +169,7 @@ proof fn content_is_on_time(planned: Outline, part: Part, now: Time, path: [Int]
   decreases (path.size, 0)
   claim has_come_by(part, path, time) == can_go_by(planned, path, time)
 
+  // A child is sent with its group, or else once the items ahead of it have been.
   if path.first() is some(index)
       and planned.content is :group(_, children)
       and 0 <= index < children.size {
@@ -196,14 +196,13 @@ proof fn part_is_exact(planned: Outline, part: Part, now: Time) {
   require is_rebuilt(planned, part, now), not planned.has_failure()
   claim is_exact(planned, part)
 
+  // Neither a section's mark nor a late arrival adds to the text.
   if without_mark(part, planned.entry) is some(inner) {
     if planned.entry.ready <= now {
       content_is_exact(planned, inner, now)
     } else if inner is :arrived(_, at, content) {
       content_is_exact(planned, content, at)
     }
-
-    prove is_exact(planned, inner)
   }
 }
 
@@ -211,6 +210,7 @@ proof fn content_is_exact(planned: Outline, part: Part, now: Time) {
   require is_content_rebuilt(planned, part, now), not planned.has_failure()
   claim is_exact(planned, part)
 
+  // A streamed list is written just as any other is.
   if planned.content is :group(_, children) and part is :group(_, parts) | :streamed(_, _, parts) {
     prove every index in 0..children.size { is_exact(children[index], parts[index]) } by {
       if not planned.is_streamed() {
@@ -219,7 +219,5 @@ proof fn content_is_exact(planned: Outline, part: Part, now: Time) {
         part_is_exact(children[index], item, at)
       }
     }
-
-    prove parts.map(child => child.text()) == children.map(child => child.text())
   }
 }

@@ -23,7 +23,6 @@ proof fn root_shows(received: Assembly, id: Id, sent: Chunk, position: Int) {
   claim slot_shows(received, root_id, sent, position)
 
   if received.slots[id].parent is some(parent) {
-    prove assembly.contains(received.slots, parent, id)
     prove every part: Part {
       every here: Frozen<Place> {
         if is_joined_slot(received, part, parent, here) { part.shows(sent, position) }
@@ -56,7 +55,6 @@ proof fn parent_shows(
     if part is :arrived(_, _, inner) {
       fragment_shows(received, inner, content, here, id, sent, position)
     } else if part is :streamed(source, _, children) {
-      prove index < children.size and is_joined_item(received, children[index], source, index)
       if children[index] is :arrived(item, _, inner) {
         fragment_shows(received, inner, content, item.place, id, sent, position)
       }

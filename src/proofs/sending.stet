@@ -5,22 +5,6 @@ spec fn is_sort_of(sent: [Chunk], made: [Chunk]) -> Bool {
   is_in_time_order(sent) and keeps_ties(sent, made, (a, b) => a.at < b.at)
 }
 
-proof fn sort_keeps_parents_first(sent: [Chunk], made: [Chunk]) {
-  require is_sort_of(sent, made), are_parents_first(made)
-  claim are_parents_first(sent)
-
-  prove every i in 0..sent.size {
-    every j in 0..sent.size {
-      if sent[i].event.has_placeholder(sent[j].id) { i < j and sent[i].at <= sent[j].at }
-    }
-  } by {
-    prove made.has(sent[i]) and made.has(sent[j])
-    if j < i {
-      tied_items_kept_order(sent, made, j, i, (a, b) => a.at < b.at)
-    }
-  }
-}
-
 // A list may add the same item twice, so this follows the chunks' indexes, which are all different.
 proof fn sort_keeps_own_order(sent: [Chunk], made: [Chunk], id: Id) {
   require is_sort_of(sent, made), is_each_in_time_order(made)
@@ -35,7 +19,6 @@ proof fn sort_keeps_own_order(sent: [Chunk], made: [Chunk], id: Id) {
   permutation_sorted(indexes_for(made, order, id), indexes_for(made, all, id), (a, b) => a < b)
   gather_for(made, order, id)
   gather_for(made, all, id)
-  prove gather(made, all) == made
 }
 
 spec fn nth(chunks: [Chunk], index: Int) -> Chunk {
@@ -67,16 +50,7 @@ proof fn order_has_all(made: [Chunk], count: Int) {
   decreases count
   claim is_permutation(send_order(made, count), range_list(0, count))
 
-  if count > 0 {
-    at = nth(made, count - 1).at
-    order_has_all(made, count - 1)
-    permutation_partition(
-      send_order(made, count - 1),
-      i => nth(made, i).at <= at,
-      i => nth(made, i).at > at,
-    )
-    prove range_list(0, count) == range_list(0, count - 1) + [count - 1]
-  }
+  if count > 0 { order_has_all(made, count - 1) }
 }
 
 proof fn order_is_sorted(made: [Chunk], count: Int) {
@@ -98,9 +72,6 @@ proof fn sort_follows_order(sent: [Chunk], made: [Chunk]) {
   order = send_order(made, made.size)
   order_has_all(made, made.size)
   order_is_sorted(made, made.size)
-  prove every index in 0..made.size { order.count_of(index) == 1 } by {
-    permutation_count_of(order, range_list(0, made.size), index)
-  }
 
   keeps_ties_by_indexes(gather(made, order), made, order, (a, b) => a.at < b.at)
   stable_sorts_agree(sent, gather(made, order), made, (a, b) => a.at < b.at)
