@@ -203,7 +203,11 @@ fn Assembly.second_mention(self, holder: Id, mentioned: Id) -> Refusal {
   :reused(mentioned)
 }
 
-pub fn Assembly.open_count(self) -> Size { @slots.count((_, slot) => not slot.is_settled()) }
+pub fn Assembly.open_count(self) -> Size {
+  claim (result == 0) == every _, slot in @slots { slot.is_settled() }
+
+  @slots.count((_, slot) => not slot.is_settled())
+}
 
 pub spec fn is_record_of(slots: Map<Id, Slot>, history: [Chunk]) -> Bool {
   (every position, past in history {
