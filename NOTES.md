@@ -24,6 +24,7 @@ SPEC.md is a short brief. These are the answers that the program gives today.
 - Parts that tie for last are all blamed. One that came at the same moment as the part around it, or as the list item before it, isn't, since it couldn't have come sooner.
 - A section inside a part that hasn't arrived isn't in the report, since the stream hasn't told of it yet.
 - With both `--at` and `--chunks`, the earlier point counts. The chunks after the point are still checked, and a stream that's cut short after it still exits with 3.
+- A point past the last chunk is the end of the stream, so a report's bars stop at that chunk's time.
 - If the whole response has failed and the stream is also cut short, the exit code is 4.
 - A stream may have blank lines and CR LF. Half a chunk at the very end means that it was cut short, unless everything was already settled, in which case it's refused.
 - A plan is refused if it names a part that the result doesn't have, or marks the whole response as a section.

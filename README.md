@@ -68,10 +68,30 @@ Each chunk is one line of JSON, with its time and the placeholder that it's for.
 A result may nest 1,000 levels deep, and a stream 5,000, counting its sections and placeholders. An object can't repeat a name, and a name can't hold half a surrogate pair. Input is read whole before anything is printed: a 64 MB result with a million slow parts takes about 4 seconds and up to 2 GB for each command.
 
 ## What's proved and what's tested
-Proved, for every input:
-- A chunk for a settled placeholder is refused, and no chunk changes what arrived before it.
-- Among the chunks that are accepted, no placeholder contains itself, however indirectly. That good chunks are accepted is only tested.
-- Once the chunks are joined into a tree, a failure replaces the nearest optional section around it, or else the whole response, and everything else stays as it is. With no failures, nothing is replaced.
-- The wait that's worked out for a section's content ends exactly when all of it has arrived, outside its optional sections. Waiting for the parts around it, and turning a wait into a line of the report, are only tested.
+The proofs begin with a parsed result and plan, or with parsed chunks. They hold for every input on which the code returns, so they don't rule out a crash. Proved:
 
-Only tested: reading plans, encoding, framing, joining the chunks, choosing the part to blame, and printing. So the whole round trip from result to result is tested and not proved. The tests compare 1,000 random pages with a separate model at every moment, cut a stream at every byte, and run wide and deep inputs through the built program.
+**Taking in a stream** (src/assembly.stet, src/response.stet)
+- A chunk is accepted exactly when it's in order of time, suits a placeholder that's still open, isn't too deep, and has only new placeholders in it, each once. So nothing is settled twice, and no placeholder contains itself, however indirectly. No chunk changes what arrived before it.
+- Joining puts every accepted chunk in its placeholder's place, with its own time. No failure is lost or invented.
+
+**Failures** (src/failures.stet)
+- A failure replaces the nearest optional section around it, or else the whole response, and everything else stays as it is. Of several, the first to arrive is shown.
+
+**Sections** (src/timeline.stet, with its terms defined in src/usability.stet)
+- Every section that has arrived is listed, in document order.
+- A section is called usable at just those times when the parts around it, the list items ahead of it and all of its content outside optional sections have arrived, and no failure has replaced it or something around it.
+- The parts that are blamed are just those that it needed, that came last, and that weren't themselves held back until then. A section that had to wait always has one. One that's still waiting names just the parts that it lacks.
+
+**From a result to chunks and back** (src/round_trip.stet, with its terms defined in src/outline.stet)
+- Every chunk that `encode` makes is accepted, even for the deepest result, and together they settle every placeholder.
+- Each part, or its failure, arrives at the first moment when it, the parts around it and the streamed items ahead of those that aren't optional are all ready. Nothing inside a failing part arrives.
+- With no failures, the assembled JSON is the parsed result's, with the same values and names in the same order.
+
+Only tested:
+- Writing a chunk as a line and parsing it again. The round trip is proved for the chunks, and not for the bytes between them.
+- That parsing a result keeps its numbers and strings, and that a plan's pointers and the default for top-level sections reach the right parts.
+- Splitting a stream into lines, stopping at `--at` or `--chunks`, noticing that it's cut short, and the exit codes.
+- That `encode` sends failures that tie in document order, and that a section's reasons are listed once each and in that order.
+- The report's text and bars, the markers for what's missing or has failed, `--pretty`, and the reason that's given for a refusal.
+
+The tests compare 1,000 random pages with one separate model, and 600 random streams that other senders might write with another, at points all along the stream. They also cut a stream at every byte, and run wide and deep inputs through the built program.

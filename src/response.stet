@@ -3,7 +3,7 @@ part proofs/response
 
 import json
 import ./assembly { Assembly, Slot }
-import ./chunk { Chunk, Time, chunks_for, root_id }
+import ./chunk { Chunk, Time, root_id }
 import ./fragment { Fragment, Id, Kind, Need, Shape }
 import ./place { Place }
 

@@ -15,6 +15,10 @@ test "a point is a time or a count of chunks" {
   expect view(each(Point {}, Point { at: 9 }, Point { chunks: 99 })) == `[123,["é"]]`
 }
 
+test "a point past the last chunk is the end of the stream" {
+  expect read(sample, each(Point { at: 99 }, Point { chunks: 99 })) == read(sample, Point {})
+}
+
 test "blank lines and CR LF are allowed" {
   expect read(sample.replace("\n", "\r\n\r\n") + "\n", Point {}) == read(sample, Point {})
 }
