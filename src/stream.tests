@@ -36,6 +36,25 @@ test "a bad line is refused, even after the point or the last settlement" {
   expect read("{sample}\n{extra}", Point { at: 0 }) fails BadLine { line_number: 5, .. }
 }
 
+const opening = `{"at":0,"id":0,"value":[{"$wait":1}]}` + "\n"
+
+test "a malformed last line is refused, even with no newline after it" {
+  last = each(
+    `{"at":1,"id":1,"value":NaN}`,
+    `{"at":1,"id":1,"value":1}{"at":1,"id":1,"value":2}`,
+    `{"at":1,"id":1,"value":nope`,
+    `{"at":1,"id":1,"value":01`,
+    `{"at":1,"id":1,"value":1 tru`,
+    `{junk`,
+    `[1,`,
+  )
+  expect read(opening + last, Point {}) fails BadLine { line_number: 2, .. }
+}
+
+test "half of an indented chunk means that the stream was cut short" {
+  expect read(opening + ` {"at":1,`, Point {}) == read(opening, Point {})
+}
+
 test "a damaged stream is read or refused, with no panic" (position: u16, byte: u8) {
   var input = copy sample.bytes
   input[Int(position) % input.size] = byte
