@@ -1,3 +1,5 @@
+import json
+
 const sample = [
   `{"at":0,"id":0,"value":[{"$wait":1},{"$optional":{"$list":2}}]}`,
   `{"at":5,"id":2,"add":"é"}`,
@@ -53,6 +55,30 @@ test "a malformed last line is refused, even with no newline after it" {
 
 test "half of an indented chunk means that the stream was cut short" {
   expect read(opening + ` {"at":1,`, Point {}) == read(opening, Point {})
+}
+
+// A chunk to follow `opening`, with every kind of token in it, spelled as any sender might.
+fn closing(drawn: json.Sample) -> Text {
+  tokens = `[true, false, null, -1.5e+3, "é😀\n\ud83d\ude00", `
+  each("", " \t", "\u{feff}") + `{"at": 1, "id": 1, "value": ` + tokens + drawn.tree().json() + "]}"
+}
+
+test "any part of a good chunk reads as if it hadn't been sent" (drawn: json.Sample) {
+  last = closing(drawn)
+  for size in 0..last.size {
+    expect read(concat([opening, last.bytes[..size]]), Point {}) == read(opening, Point {})
+  }
+
+  expect read(opening + last, Point {}).unsettled_at_end == 0
+}
+
+test "a line that no more bytes could mend is refused" (drawn: json.Sample, position: u16) {
+  var last = closing(drawn).into_bytes()
+  damaged_at = Int(position) % (last.size + 1)
+  last.insert(damaged_at, each(0, 0xff))  // JSON allows neither byte anywhere.
+  for size in damaged_at + 1..=last.size {
+    expect read(concat([opening, last[..size]]), Point {}) fails BadLine { line_number: 2, .. }
+  }
 }
 
 test "a damaged stream is read or refused, with no panic" (position: u16, byte: u8) {
