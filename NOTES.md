@@ -26,5 +26,5 @@ SPEC.md is a short brief. These are the answers that the program gives today.
 - With both `--at` and `--chunks`, the earlier point counts. The chunks after the point are still checked, and a stream that's cut short after it still exits with 3.
 - A point past the last chunk is the end of the stream, so a report's bars stop at that chunk's time.
 - If the whole response has failed and the stream is also cut short, the exit code is 4.
-- A stream may have blank lines and CR LF. Half a chunk at the very end means that it was cut short, unless everything was already settled, in which case it's refused.
+- A stream may have blank lines and CR LF. Half a chunk at the very end means that it was cut short, unless everything was already settled, in which case it's refused. So is a last line that no more bytes could make into a JSON object.
 - A plan is refused if it names a part that the result doesn't have, or marks the whole response as a section.

@@ -21,8 +21,10 @@ pub const root_id = 0
 // section and placeholder is a level.
 pub const max_stream_depth = 5000
 
+const max_line_depth = max_stream_depth + 1  // The frame is one more level.
+
 pub fn parse(line: [u8]) -> Chunk {
-  document = exact_json.parse(line, max_stream_depth + 1)  // The frame is one more level.
+  document = exact_json.parse(line, max_line_depth)
   root = document.root()
   root.deny_unknown_names(["at", "id", "value", "add", "end", "error"])
   at = root.at("at").int(min: 0)
@@ -40,6 +42,28 @@ fn read_event(root: json.Node) -> Event {
   if root.get("error") is some(message) { return :error(message.text()) }
   if not root.at("end").bool() { fail root.at("end").error("must be true") }
   :end
+}
+
+const byte_order_mark = "\u{feff}"
+
+// The parser can't tell half a token from a wrong one. One of these continues any JSON that's cut
+// off, even in a number, an escape or a keyword.
+const token_endings = [" ", "1111", "n", "rue", "ue", "e", "alse", "lse", "se", "ull", "ll", "l"]
+
+// Whether the line is the start of a JSON object, with nothing wrong but that the rest is missing.
+pub fn is_torn(line: [u8]) -> Bool {
+  if byte_order_mark.bytes.starts_with(line) { return true }
+  start = line.strip_prefix(byte_order_mark) else line
+  if not start.trim_start().starts_with("\{") { return false }
+
+  whole_chars = start.trim_partial_char()
+  if whole_chars.size < start.size { return ends_too_soon(concat([whole_chars, "\u{fffd}"])) }
+  token_endings.any(ending => ends_too_soon(concat([start, ending])))
+}
+
+fn ends_too_soon(source: [u8]) -> Bool {
+  _ = exact_json.parse(source, max_line_depth) catch e { return e.offset == source.size }
+  false
 }
 
 // Returns the chunk's line, with its newline.

@@ -23,8 +23,7 @@ pub fn read(input: [u8], point: Point) -> Reading {
     if line.trim().is_empty() { continue }
 
     next = chunk.parse(line) catch e {
-      is_torn = after is none and e.cause is :not_json and line.starts_with("\{")
-      if is_torn and received.open_count() > 0 { break }
+      if after is none and received.open_count() > 0 and chunk.is_torn(line) { break }
       fail BadLine { line_number, message: e.public_message() }
     }
 

@@ -48,6 +48,7 @@ test "a malformed last line is refused, even with no newline after it" {
     `{"at":1,"id":1,"value":01`,
     `{"at":1,"id":1,"value":1 tru`,
     `{junk`,
+    "\{\"\u{0}",
     `[1,`,
   )
   expect read(opening + last, Point {}) fails BadLine { line_number: 2, .. }
@@ -60,7 +61,8 @@ test "half of an indented chunk means that the stream was cut short" {
 // A chunk to follow `opening`, with every kind of token in it, spelled as any sender might.
 fn closing(drawn: json.Sample) -> Text {
   tokens = `[true, false, null, -1.5e+3, "é😀\n\ud83d\ude00", `
-  each("", " \t", "\u{feff}") + `{"at": 1, "id": 1, "value": ` + tokens + drawn.tree().json() + "]}"
+  escaped = drawn.tree().json().replace(`"$`, `"$$`)
+  each("", " \t", "\u{feff}") + `{"at": 1, "id": 1, "value": ` + tokens + escaped + "]}"
 }
 
 test "any part of a good chunk reads as if it hadn't been sent" (drawn: json.Sample) {
