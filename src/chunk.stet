@@ -68,6 +68,9 @@ fn ends_too_soon(source: [u8]) -> Bool {
 
 // Returns the chunk's line, with its newline.
 pub fn Chunk.line(self) -> Text {
+  // No line is written that's too long to be read back.
+  claim if succeeds { result.size - 1 <= json.max_size }
+
   var out = "\{\"at\":{@at},\"id\":{@id},"
   match @event {
     :value(value) => {
