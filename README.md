@@ -65,7 +65,7 @@ Each chunk is one line of JSON, with its time and the placeholder that it's for.
 - Times never go back. A placeholder stands in just one place, and appears there before any chunk for it.
 
 ## Limits
-A result may nest 1,000 levels deep, and a stream 5,000, counting its sections and placeholders. An object can't repeat a name, and a name can't hold half a surrogate pair. Input is read whole before anything is printed: a 64 MB result with a million slow parts takes about 4 seconds and up to 2 GB for each command.
+A result may nest 1,000 levels deep, and a stream 5,000, counting its sections and placeholders. A result, a plan and each chunk have to be under 1 GiB, and `encode` refuses a result that would need a longer chunk. An object can't repeat a name, and a name can't hold half a surrogate pair. Input is read whole before anything is printed: a 64 MB result with a million slow parts takes about 4 seconds and up to 2 GB for each command.
 
 ## What's proved and what's tested
 The proofs begin with a parsed result and plan, or with parsed chunks. They hold for every input on which the code returns, so they don't rule out a crash. Proved:

@@ -66,6 +66,8 @@ fn ends_too_soon(source: [u8]) -> Bool {
   false
 }
 
+pub data TooLong { id: Id }
+
 // Returns the chunk's line, with its newline.
 pub fn Chunk.line(self) -> Text {
   // No line is written that's too long to be read back.
@@ -85,7 +87,9 @@ pub fn Chunk.line(self) -> Text {
     :error(message) => out.add(`"error":` + json.quote(message))
   }
 
-  out + "}\n"
+  out.push('}')
+  if out.size > json.max_size { fail TooLong { id: @id } }
+  out + "\n"
 }
 
 pub fn Event.settles(self) -> Bool { self is not :add(_) }

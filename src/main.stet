@@ -82,9 +82,12 @@ fn encode(result_file: cli.FileOrDash, plan_file: cli.File) {
     }
   }
 
-  chunks = encoder.encode(original.root(), timing)
+  lines = encoder.encode(original.root(), timing).map(next => next.line()) catch e {
+    fail refused("the chunk for #{e.id} would be 1 GiB or more, which couldn't be read back")
+  }
+
   io.with_stdout(add => {
-    for next in chunks { add(next.line()) }
+    for line in lines { add(line) }
   })
 }
 
