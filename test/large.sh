@@ -63,3 +63,14 @@ for stream in whole chain; do
 done
 echo "{\"at\":0,\"id\":0,\"value\":[$(cat result)]}" > deeper
 expect_too_deep assemble deeper
+
+# A part's pointer takes time for its length, and not for its length times its depth. Here 40 parts
+# have pointers of 5 MB each, which takes about a second.
+name=$(repeat x 1000)
+parts=$(awk 'BEGIN { for (i = 1; i <= 40; i++) printf "{\"$optional\":{\"$wait\":%d}},", i }')
+{
+  echo "{\"at\":0,\"id\":0,\"value\":$(repeat "{\"$name\":" 4990)[${parts}0]$(repeat '}' 4990)}"
+  awk 'BEGIN { for (i = 1; i <= 40; i++) printf "{\"at\":1,\"id\":%d,\"error\":\"down\"}\n", i }'
+} > long_pointers
+timeout 20 "$PROGRAM" assemble long_pointers > assembled || { echo "failed, or too slow"; exit 1; }
+[ "$(tr -cd / < assembled | wc -c)" -eq $((40 * 4991)) ]
