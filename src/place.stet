@@ -1,4 +1,6 @@
 // A position in the response. Places share their ancestors, so making one is cheap at any depth.
+import cost
+
 pub type Place = top | below(parent: Frozen<Place>, name: Text)
 
 pub fn top() -> Frozen<Place> { Frozen.of(Place.top) }
@@ -10,6 +12,9 @@ pub fn below(parent: Frozen<Place>, name: Str) -> Frozen<Place> {
 
 // Returns the place as a JSON Pointer (RFC 6901), such as /feed/0/title.
 pub fn Place.pointer(self) -> Text {
+  // The work is in proportion to the pointer's length, however deep the place is.
+  claim cost.steps() <= 100 * (result.size + 1)
+
   :below(parent, name) = self else return ""
   parent.pointer() + "/" + pointer_step(name)
 }
