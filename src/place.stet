@@ -15,8 +15,18 @@ pub fn Place.pointer(self) -> Text {
   // The work is in proportion to the pointer's length, however deep the place is.
   claim cost.steps() <= 100 * (result.size + 1)
 
-  :below(parent, name) = self else return ""
-  parent.pointer() + "/" + pointer_step(name)
+  var out = ""
+  @write_pointer(edit out)
+  out
+}
+
+fn Place.write_pointer(self, edit out: Text) {
+  claim cost.steps() <= 100 * (out.size - (old out).size) + 10
+
+  :below(parent, name) = self else return
+  parent.write_pointer(edit out)
+  out.push('/')
+  out.add(pointer_step(name))
 }
 
 pub fn pointer_step(name: Str) -> Text { name.replace("~", "~0").replace("/", "~1") }

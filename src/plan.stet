@@ -4,7 +4,7 @@ import json
 import ./chunk { Time }
 import ./exact_json
 import ./fragment { Need }
-import ./place
+import ./place { Place }
 
 // One level of a result can take three in a stream: a section, a $wait, and the list or object
 // itself. So this has to stay below a third of `chunk.max_stream_depth`.
@@ -46,7 +46,7 @@ pub fn read(source: [u8], original: json.Node) -> Plan {
     plan.put(steps[1..], entry)
   }
 
-  plan.check(original, "")
+  plan.check(original, place.top())
   plan
 }
 
@@ -71,9 +71,9 @@ fn Plan.put(edit self, steps: [Str], take entry: Entry) {
   }
 }
 
-fn Plan.check(self, node: json.Node, pointer: Str) {
+fn Plan.check(self, node: json.Node, here: Frozen<Place>) {
   if @entry.is_streamed and node.as_list() is none {
-    fail BadPlan { pointer, reason: "isn't a list, so it can't be streamed" }
+    fail BadPlan { pointer: here.pointer(), reason: "isn't a list, so it can't be streamed" }
   }
 
   if @below.is_empty() { return }
@@ -81,11 +81,11 @@ fn Plan.check(self, node: json.Node, pointer: Str) {
   each_child(node, (name, child) => {
     step = place.pointer_step(name)
     inner = @below.get(step) else return
-    inner.check(child, "{pointer}/{step}")
+    inner.check(child, place.below(here, name))
     _ = unmatched.swap_remove(step)
   })
 
-  if unmatched.keys().first() is some(step) { fail not_found("{pointer}/{step}") }
+  if unmatched.keys().first() is some(step) { fail not_found("{here.pointer()}/{step}") }
 }
 
 fn not_found(pointer: Str) -> BadPlan { BadPlan { pointer, reason: "isn't in the result" } }

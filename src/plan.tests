@@ -21,6 +21,11 @@ test "a pointer to nothing is refused" {
   expect plan_of("\{\"{pointer}\":\{}}") fails BadPlan { reason: "isn't in the result", .. }
 }
 
+test "a refusal spells the pointer as the plan did" {
+  expect plan_of(`{"/a~1b/~":{}}`) fails BadPlan { pointer: "/a~1b/~", .. }
+  expect plan_of(`{"/a~1b/~0":{"stream":true}}`) fails BadPlan { pointer: "/a~1b/~0", .. }
+}
+
 test "an entry that doesn't suit its part is refused" {
   source = each(`{"feed":{}}`, `{"/a~1b":{"stream":true}}`, `{"":{"section":"optional"}}`)
   expect plan_of(source) fails BadPlan { .. }
