@@ -47,3 +47,16 @@ test "a stream can't send escapes to the terminal, or overflow a bar" {
   text = format(timeline.sections(response.join(received)), received.now)
   expect text.lines().size == 2 and not text.has(27) and text.contains(" ....................x ")
 }
+
+test "a very long name gets a line to itself, and doesn't widen the table" {
+  long = "x".repeat(1000)
+  received =
+    assembled([`{"at":0,"id":0,"value":{"\n` + long + `":{"$section":1},"b":{"$section":2}}}`])
+  expect format(timeline.sections(response.join(received)), 0).lines() == [
+    "section         0 to 0 ms              status          why",
+    "whole response  =====================  usable at 0 ms",
+    "/\u{fffd}{long}",
+    "                =====================  usable at 0 ms",
+    "/b              =====================  usable at 0 ms",
+  ]
+}
