@@ -60,3 +60,23 @@ test "a very long name gets a line to itself, and doesn't widen the table" {
     "/b              =====================  usable at 0 ms",
   ]
 }
+
+// A section that was usable and then lost, with texts of these sizes in each of its columns.
+data Sizes { title: u8, reason: u8, message: u8 }
+
+fn Sizes.section(self, letter: Str) -> Section {
+  source = Source { id: 1, kind: :value, place: place.below(place.top(), letter.repeat(@reason)) }
+  Section {
+    place: place.below(place.top(), letter.repeat(@title)),
+    need: :optional,
+    wait: timeline.Wait { until: 1, latest: [source] },
+    loss: Failure { source, position: 0, at: 2, message: letter.repeat(@message) },
+  }
+}
+
+test "no section's text adds much to the lines of another" (drawn: List<Sizes>) {
+  letter = each("x", "界", "\n").repeat(each(1, 20))
+  short = Sizes { title: 0, reason: 0, message: 0 }
+  text = format((drawn + [short]).map(sizes => sizes.section(letter)), 2)
+  expect text.lines().last_items(2).all(line => line.size <= 300)
+}
