@@ -23,6 +23,7 @@ SPEC.md is a short brief. These are the answers that the program gives today.
 - A section that's replaced at the same moment as its last part arrives was never usable.
 - Parts that tie for last are all blamed. One that came at the same moment as the part around it, or as the list item before it, isn't, since it couldn't have come sooner.
 - A section inside a part that hasn't arrived isn't in the report, since the stream hasn't told of it yet.
+- In a report, a section's name that's over 100 characters, counting " (optional)", gets a line to itself above its bar.
 - With both `--at` and `--chunks`, the earlier point counts. The chunks after the point are still checked, and a stream that's cut short after it still exits with 3.
 - A point past the last chunk is the end of the stream, so a report's bars stop at that chunk's time.
 - If the whole response has failed and the stream is also cut short, the exit code is 4.

@@ -8,6 +8,8 @@ import ./timeline { Section }
 // A bar has one cell for time 0, and then this many.
 const bar_steps = 20
 
+const max_title_chars = 100
+
 pub fn format(sections: [Section], now: Time) -> Text {
   var rows: List<List<Text>> = [["section", "0 to {now} ms", "status", "why"]]
   for section in sections {
@@ -20,7 +22,27 @@ pub fn format(sections: [Section], now: Time) -> Text {
     }
   }
 
-  unicode.format_table(rows, [])
+  lay_out(rows)
+}
+
+// A long title goes on a line of its own above its row, or every row would be padded to its width.
+fn lay_out(take rows: List<List<Text>>) -> Text {
+  var long_titles = Map<Size, Text>()
+  for index, edit row in rows {
+    if row[0].char_count() > max_title_chars { long_titles[index] = replace(edit row[0], "") }
+  }
+
+  aligned = unicode.format_table(rows, [])
+  if long_titles.is_empty() { return aligned }
+
+  var out = ""
+  for index, line in aligned.lines() {
+    // As a cell, the title has its control characters replaced.
+    if long_titles.get(index) is some(long) { out.add(unicode.format_table([[long]], [])) }
+    out.add("{line}\n")
+  }
+
+  out
 }
 
 data Line { status: Text, reason: Text }
