@@ -14,6 +14,10 @@ pub data BadLine { line_number: Size, message: Text }
 
 // The chunks after the point are checked too, since a view of a bad stream can't be trusted.
 pub fn read(input: [u8], point: Point) -> Reading {
+  // No chunk that breaks the stream's rules is passed over.
+  claim if Assembly.accept failed { fails }
+  claim after chunk.parse(bad) failed _ { fails or chunk.is_torn(bad) returned true }
+
   var received = Assembly(), snapshot: (Part, Time)? = none
   var rest: [u8]? = input, line_number = 0
   while rest is some(unread) {

@@ -40,6 +40,19 @@ test "a bad line is refused, even after the point or the last settlement" {
 
 const opening = `{"at":0,"id":0,"value":[{"$wait":1}]}` + "\n"
 
+test "a chunk that breaks any of the stream's rules is refused" {
+  bad = each(
+    `{"at":4,"id":2,"end":true}`,
+    `{"at":5,"id":3,"end":true}`,
+    `{"at":5,"id":1,"value":1}`,
+    `{"at":5,"id":2,"value":1}`,
+    `{"at":5,"id":2,"add":{"$wait":1}}`,
+    `{"at":5,"id":2,"add":[{"$wait":3},{"$wait":3}]}`,
+  )
+  input = opening + `{"at":5,"id":1,"value":{"$list":2}}` + "\n{bad}\n"
+  expect read(input, each(Point {}, Point { chunks: 1 })) fails BadLine { line_number: 3, .. }
+}
+
 test "a malformed last line is refused, even with no newline after it" {
   last = each(
     `{"at":1,"id":1,"value":NaN}`,
