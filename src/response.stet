@@ -74,7 +74,7 @@ fn join_placeholder(received: Assembly, id: Id, here: Frozen<Place>) -> Part {
 
 // Returns the part as JSON, with a marker for whatever is missing or has failed.
 pub fn Part.json(self) -> Text {
-  claim if @is_intact() { result == @text() }
+  claim result == @text()
 
   var out = ""
   @write(edit out)
@@ -82,39 +82,32 @@ pub fn Part.json(self) -> Text {
 }
 
 fn Part.write(self, edit out: Text) {
-  claim if @is_intact() { out == old out + @text() }
+  claim out == old out + @text()
 
   match self {
     :scalar(text) => out.add(text)
     :group(shape, children) => shape.write(children, edit out, Part.write)
     :streamed(_, _, children) => Shape.list.write(children, edit out, Part.write)
     :section(_, _, inner) | :arrived(_, _, inner) => inner.write(edit out)
-    :missing(source) => {
-      marker = if source.kind is :value { "$wait" } else { "$more" }
-      out.add(json.object().put(marker, source.id).finish())
-    }
-    :failed(failure) => {
-      pointer = failure.source.place.pointer()
-      out.add(json.object().put("$error", failure.message).put("part", pointer).finish())
-    }
+    :missing(source) => out.add(source.marker())
+    :failed(failure) => out.add(failure.marker())
   }
 }
 
-// Whether nothing in the part is missing or has failed.
-pub spec fn Part.is_intact(self) -> Bool {
-  match self {
-    :scalar(_) => true
-    :missing(_) | :failed(_) => false
-    :section(_, _, inner) | :arrived(_, _, inner) => inner.is_intact()
-    :group(_, children) | :streamed(_, _, children) => every child in children { child.is_intact() }
-  }
+fn Source.marker(self) -> Text {
+  json.object().put(if @kind is :value { "$wait" } else { "$more" }, @id).finish()
 }
 
-// The JSON of a part that's intact.
+fn Failure.marker(self) -> Text {
+  json.object().put("$error", @message).put("part", @source.place.pointer()).finish()
+}
+
+// The part's JSON, with a marker in place of each thing that's missing or has failed.
 pub spec fn Part.text(self) -> [u8] {
   match self {
     :scalar(text) => text.bytes
-    :missing(_) | :failed(_) => []
+    :missing(source) => source.marker().bytes
+    :failed(failure) => failure.marker().bytes
     :section(_, _, inner) | :arrived(_, _, inner) => inner.text()
     :group(shape, children) => shape.around(children.map(child => child.text()))
     :streamed(_, _, children) => Shape.list.around(children.map(child => child.text()))

@@ -189,7 +189,7 @@ proof fn list_waits_for_items(items: [Outline], count: Int, start: Time, time: T
 }
 
 spec fn is_exact(planned: Outline, part: Part) -> Bool {
-  part.is_intact() and not failures.has_failure(part) and part.text() == planned.text()
+  not failures.has_failure(part) and part.text() == planned.text()
 }
 
 proof fn part_is_exact(planned: Outline, part: Part, now: Time) {
