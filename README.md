@@ -36,6 +36,7 @@ With no failures, the final result is the original, with its members in the same
 | 2 | A wrong command line, or input or output failed |
 | 3 | The stream was cut short. What had arrived is shown |
 | 4 | The whole response had failed by the point that's shown |
+| 141 | The output's pipe was closed, as by `head` |
 
 ## The plan
 A plan is a JSON object that names parts of the result by JSON Pointer, such as `/feed/0`, or `""` for all of it. See [examples/home.plan.json](examples/home.plan.json). A part that it doesn't name is ready at once.
@@ -65,14 +66,16 @@ Each chunk is one line of JSON, with its time and the placeholder that it's for.
 - Times never go back. A placeholder stands in just one place, and appears there before any chunk for it.
 
 ## Limits
-A result may nest 1,000 levels deep, and a stream 5,000, counting its sections and placeholders. A result, a plan and each chunk have to be under 1 GiB, and `encode` refuses a result that would need a longer chunk. An object can't repeat a name, and a name can't hold half a surrogate pair. Input is read whole before anything is printed: a 64 MB result with a million slow parts takes about 4 seconds and up to 2 GB for each command.
+A result may nest 1,000 levels deep, and a stream 5,000, counting its sections and placeholders. A result, a plan and each chunk have to be under 1 GiB, and `encode` refuses a result that would need a longer chunk. An object can't repeat a name, and a name can't hold half a surrogate pair. Input is read whole before anything is printed: a 64 MB result with a million slow parts takes about 4 seconds and up to 2 GB for each command. Memory follows the number of parts, so an 8 MB list of four million sections takes about as much. A report gives each section all of its reasons in full, and can be far larger than its stream if many sections share them.
 
 ## What's proved and what's tested
 The proofs begin with a parsed result and plan, or with parsed chunks. They hold for every input on which the code returns, so they don't rule out a crash. Proved:
 
-**Taking in a stream** (src/assembly.stet, src/response.stet)
+**Taking in a stream** (src/assembly.stet, src/response.stet, src/stream.stet)
 - A chunk is accepted exactly when it's in order of time, suits a placeholder that's still open, isn't too deep, and has only new placeholders in it, each once. So nothing is settled twice, and no placeholder contains itself, however indirectly. No chunk changes what arrived before it.
+- If a chunk isn't accepted, the whole stream is refused. So is one with a line that can't be parsed, unless that's taken for half a chunk.
 - Joining puts every accepted chunk in its placeholder's place, with its own time. No failure is lost or invented.
+- A response's JSON has each of its parts in its place, with a marker for each that's missing or has failed.
 
 **Failures** (src/failures.stet)
 - A failure replaces the nearest optional section around it, or else the whole response, and everything else stays as it is. Of several, the first to arrive is shown.
@@ -87,11 +90,15 @@ The proofs begin with a parsed result and plan, or with parsed chunks. They hold
 - Each part, or its failure, arrives at the first moment when it, the parts around it and the streamed items ahead of those that aren't optional are all ready. Nothing inside a failing part arrives.
 - With no failures, the assembled JSON is the parsed result's, with the same values and names in the same order.
 
+That a line is short enough to be read back is checked each time that one is written.
+
 Only tested:
 - Writing a chunk as a line and parsing it again. The round trip is proved for the chunks, and not for the bytes between them.
 - That parsing a result keeps its numbers and strings, and that a plan's pointers and the default for top-level sections reach the right parts.
-- Splitting a stream into lines, stopping at `--at` or `--chunks`, noticing that it's cut short, and the exit codes.
+- Splitting a stream into lines, stopping at `--at` or `--chunks`, noticing that it's cut short, telling half a chunk from a malformed one, and the exit codes.
+- That the commands put the proved steps together, as when `assemble` replaces the failed sections before it prints.
+- That the pointer which names a section, or a part that's blamed, is spelled right.
 - That `encode` sends failures that tie in document order, and that a section's reasons are listed once each and in that order.
-- The report's text and bars, the markers for what's missing or has failed, `--pretty`, and the reason that's given for a refusal.
+- The report's text and bars, the text of the markers for what's missing or has failed, `--pretty`, and the reason that's given for a refusal.
 
-The tests compare 1,000 random pages with one separate model, and 600 random streams that other senders might write with another, at points all along the stream. They also cut a stream at every byte, and run wide and deep inputs through the built program.
+The tests compare 1,000 random pages with one separate model, and 600 random streams that other senders might write with another, at points all along the stream. They also cut good and damaged chunks at every byte, and run wide and deep inputs and the longest chunk through the built program.
