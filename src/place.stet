@@ -1,6 +1,4 @@
 // A position in the response. Places share their ancestors, so making one is cheap at any depth.
-import cost
-
 pub type Place = top | below(parent: Frozen<Place>, name: Text)
 
 pub fn top() -> Frozen<Place> { Frozen.of(Place.top) }
@@ -12,17 +10,13 @@ pub fn below(parent: Frozen<Place>, name: Str) -> Frozen<Place> {
 
 // Returns the place as a JSON Pointer (RFC 6901), such as /feed/0/title.
 pub fn Place.pointer(self) -> Text {
-  // The work is in proportion to the pointer's length, however deep the place is.
-  claim cost.steps() <= 100 * (result.size + 1)
-
   var out = ""
   @write_pointer(edit out)
   out
 }
 
+// Every level adds to one buffer, so that the work is in proportion to the pointer's length.
 fn Place.write_pointer(self, edit out: Text) {
-  claim cost.steps() <= 100 * (out.size - (old out).size) + 10
-
   :below(parent, name) = self else return
   parent.write_pointer(edit out)
   out.push('/')

@@ -72,5 +72,12 @@ parts=$(awk 'BEGIN { for (i = 1; i <= 40; i++) printf "{\"$optional\":{\"$wait\"
   echo "{\"at\":0,\"id\":0,\"value\":$(repeat "{\"$name\":" 4990)[${parts}0]$(repeat '}' 4990)}"
   awk 'BEGIN { for (i = 1; i <= 40; i++) printf "{\"at\":1,\"id\":%d,\"error\":\"down\"}\n", i }'
 } > long_pointers
-timeout 20 "$PROGRAM" assemble long_pointers > assembled || { echo "failed, or too slow"; exit 1; }
-[ "$(tr -cd / < assembled | wc -c)" -eq $((40 * 4991)) ]
+
+# Checks that the command $1 prints $2 whole pointers in time.
+expect_pointers() {
+  timeout 20 "$PROGRAM" "$1" long_pointers > out || { echo "$1 failed, or was too slow"; exit 1; }
+  [ "$(tr -cd / < out | wc -c)" -eq $(($2 * 4991)) ]
+}
+
+expect_pointers assemble 40
+expect_pointers report 80

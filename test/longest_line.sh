@@ -1,5 +1,6 @@
 #!/bin/sh
-# Tries the longest chunk that a reader takes, and one that's a byte longer. It needs a few GB of memory.
+# Tries the longest chunk that a reader takes, and one that's a byte longer.
+# It needs a few GB of memory.
 set -eu
 
 echo '{"":{"ready":1}}' > plan
