@@ -1,19 +1,11 @@
 # Notes
 
 ## Open questions
-SPEC.md is a short brief. These are the answers that the program gives today.
+The ticket on queries and stars leaves these open. These are the answers that the program gives today.
 
-- **When is a section usable?** Once it has arrived with everything inside it, apart from optional sections inside it. A streamed list has to have ended. For a list to be usable with just its first items, mark the later ones optional.
-- **May one placeholder stand in two places?** No. A second mention is refused even if it makes no circle. A query that feeds two places is given the same time at both.
-- **Does a part that's marked optional enclose itself?** Yes. If it fails, it alone is replaced.
-- **What if a part is ready before the part around it?** It travels with that part. In the same way, a list addition waits for the items before it, except for an optional one, whose place is held by a placeholder.
-- **Does a failure stop the stream?** No. The other parts are still sent, so a whole stream settles every placeholder, and one that was cut short can be told from it.
-- **Should a stream be shown while it's still arriving?** No. It's read to its end first, so that a bad one prints nothing, and `encode` doesn't pause between chunks. The alternative is a mode that follows a live stream.
-- **Should the assembled JSON tell its markers from my own data?** No. My own `{"$error":"x","part":"/a"}` prints just as a failed optional section does, also with exit code 0. Escaping such names would break rule 4. The alternative is another exit code when there are markers.
-- **Should a section that was replaced while it waited say what it was waiting for?** No, it names only the failure. To see the rest, use `--at` with an earlier time.
-- **Should a list item's failure wait for the items before it?** Yes, unless the item is optional. So one that fails at 10 ms, behind one that's ready at 500, is reported at 500. The alternative is to fail the list at once.
-- **Should a report repeat a reason for every section that has it?** Yes. So a 10 KB error that replaces 20,000 sections gives 200 MB, and 4,000 nested sections around 20,000 missing parts take 2 GB, even if they're replaced. The alternative is to give a reason once and refer to it.
-- **What does `--at` show past the last chunk?** The end of the stream, so a report's bars stop at that chunk's time. The alternative is to draw them up to the time that was asked for.
+- **Can one item opt out of a star's `query`, `error` or `section`?** No, it can only give another. A field that's `null` counts as left out, as it always has. The alternative is for `null` to win a merge, as 0 and false do.
+- **Does a part take the query of the part around it?** No. Its `ready` counts from the request, and `explain` gives it no chain, unless an entry that reaches it names a query.
+- **Should a star over an empty list be refused?** Yes, if its entry then reaches no part. So a plan with `/feed/*` can't be used for a result whose feed is empty.
 
 ## Rules that must always hold
 1. No placeholder is settled twice, and nothing is added to a list that has ended.
@@ -22,6 +14,9 @@ SPEC.md is a short brief. These are the answers that the program gives today.
 4. With no failures, I get back exactly the result that I put in.
 5. No part is sent before it's ready, or later than it has to be.
 6. A section is never called usable while it lacks something that it needs, and a part that's blamed did keep it waiting.
+7. Queries that wait for each other in a circle, however indirectly, are refused, and no query starts before all that it waits for have ended.
+8. A plan with queries and stars gives exactly the stream of that plan written out with plain pointers, times and errors.
+9. Every chain begins at 0 and has no gap: each query in it that ran starts just as the one before it ends.
 
 ## Other rules
 - Of several failures in one section, the first to arrive is shown. `encode` sends those that tie in document order.
@@ -33,4 +28,20 @@ SPEC.md is a short brief. These are the answers that the program gives today.
 - With both `--at` and `--chunks`, the earlier point counts. The chunks after the point are still checked, and a stream that's cut short after it still exits with 3.
 - If the whole response has failed and the stream is also cut short, the exit code is 4.
 - A stream may have blank lines and CR LF. Half a chunk at the very end means that it was cut short, unless everything was already settled, in which case it's refused. So is a last line that no more bytes could make into a JSON object.
-- A plan is refused if it names a part that the result doesn't have, or marks the whole response as a section.
+- A plan is refused if an entry reaches no part of the result, or marks the whole response as a section. An entry that loses every field in a merge has still reached its part, and its query still has to exist.
+- That a streamed part is a list, and that its time isn't too late, are judged after its entries are merged.
+- A time that never comes isn't too late, so a skipped query's `takes` isn't added to anything, and nor is the `ready` of a part whose query fails.
+- A part with its own `error`, whose query ends well, fails `ready` after that end. No query in its chain is shown as failed.
+
+### Settled by the owner
+- A section is usable once it has arrived with everything inside it, apart from optional sections inside it. A streamed list has to have ended. For a list to be usable with just its first items, mark the later ones optional.
+- A placeholder stands in one place. A second mention is refused even if it makes no circle, so two places that one query feeds don't share a placeholder.
+- A part that's marked optional encloses itself. If it fails, it alone is replaced.
+- A part that's ready before the part around it travels with that part. In the same way, a list addition waits for the items before it, except for an optional one, whose place is held by a placeholder.
+- A failure doesn't stop the stream. The other parts are still sent, so a whole stream settles every placeholder, and one that was cut short can be told from it.
+- A stream isn't shown while it's still arriving. It's read to its end first, so that a bad one prints nothing, and `encode` doesn't pause between chunks.
+- The assembled JSON doesn't tell its markers from my own data. My own `{"$error":"x","part":"/a"}` prints just as a failed optional section does, also with exit code 0. Escaping such names would break rule 4.
+- A section that was replaced while it waited names only the failure. To see what it was waiting for, use `--at` with an earlier time.
+- A list item's failure waits for the items before it, unless the item is optional. So one that fails at 10 ms, behind one that's ready at 500, is reported at 500.
+- A report repeats a reason for every section that has it. So a 10 KB error that replaces 20,000 sections gives 200 MB, and 4,000 nested sections around 20,000 missing parts take 2 GB, even if they're replaced.
+- Past the last chunk, `--at` shows the end of the stream, so a report's bars stop at that chunk's time.
