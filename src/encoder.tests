@@ -1,6 +1,6 @@
 fn lines(result_json: Str, plan_json: Str) -> List<Text> {
   original = json.parse(result_json)
-  chunks = encode(original.root(), plan.read(plan_json, original.root()))
+  chunks = encode(original.root(), plan.read(plan_json, original.root()).parts)
   chunks.map(next => "{next.line().trim_end()}")
 }
 

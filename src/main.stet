@@ -9,6 +9,7 @@ import ./exact_json
 import ./failures
 import ./plan { BadPlan }
 import ./report
+import ./schedule { BadQuery }
 import ./stream { Point, Reading }
 import ./timeline
 
@@ -78,11 +79,12 @@ fn encode(result_file: cli.FileOrDash, plan_file: cli.File) {
   timing = plan.read(plan_json, original.root()) catch e {
     fail match e {
       BadPlan(bad) => refused("the plan: {json.quote(bad.pointer)} {bad.reason}")
+      BadQuery(bad) => refused("the plan: query {json.quote(bad.name)} {bad.reason}")
       json.Error(problem) => refused("the plan: {problem.public_message()}")
     }
   }
 
-  lines = encoder.encode(original.root(), timing).map(next => next.line()) catch e {
+  lines = encoder.encode(original.root(), timing.parts).map(next => next.line()) catch e {
     fail refused("the chunk for #{e.id} would be 1 GiB or more, which couldn't be read back")
   }
 

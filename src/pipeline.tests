@@ -9,7 +9,7 @@ import ./timeline
 
 fn encoded(result_json: Str, plan_json: Str) -> Text {
   original = json.parse(result_json)
-  chunks = encoder.encode(original.root(), plan.read(plan_json, original.root()))
+  chunks = encoder.encode(original.root(), plan.read(plan_json, original.root()).parts)
   chunks.map(next => next.line()).join("")
 }
 

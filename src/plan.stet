@@ -5,6 +5,8 @@ import ./chunk { Time }
 import ./exact_json
 import ./fragment { Need }
 import ./place { Place }
+import ./queries { Queries }
+import ./schedule { QueryId, Schedule }
 
 // One level of a result can take three in a stream: a section, a $wait, and the list or object
 // itself. So this has to stay below a third of `chunk.max_stream_depth`.
@@ -17,8 +19,23 @@ pub data Entry {
   is_streamed: Bool = false,
 }
 
-// The keys of `below` are escaped as in a pointer.
-pub type Plan { pub readonly entry: Entry = Entry {}, below: Map<Text, Plan> = Map() }
+pub type Plan {
+  pub readonly entry: Entry = Entry {},
+  pub readonly query: QueryId? = none,  // Its time and its failure are already in `entry`.
+  below: Map<Text, Plan> = Map(),       // The keys are escaped as in a pointer.
+}
+
+// All that a plan's file says.
+pub data Timing { parts: Plan, schedule: Schedule }
+
+// An entry as it was written, before its defaults and its query's outcome are filled in.
+data Fields {
+  ready: Time? = none,
+  error: Text? = none,
+  section: Need? = none,
+  is_streamed: Bool? = none,
+  query: QueryId? = none,
+}
 
 pub data BadPlan { pointer: Text, reason: Text }
 
@@ -30,12 +47,16 @@ pub fn Plan.child(self, name: Str) -> read Plan {
 }
 
 // Fails unless every entry suits a part of `original`, so that a misspelled one isn't ignored.
-pub fn read(source: [u8], original: json.Node) -> Plan {
+pub fn read(source: [u8], original: json.Node) -> Timing {
   document = exact_json.parse(source, max_result_depth)
+  known = queries.read(document.root().get("queries"))
   var plan = Plan {}
   for member in document.root().entries() {
     pointer = member.name
-    entry = read_entry(member.value)
+    if pointer == "queries" { continue }
+    fields = read_fields(member, known)
+    entry = fields.entry(known.schedule)
+      else fail BadPlan { pointer, reason: "would be ready after {Int.max_value()} ms" }
     steps = pointer.split('/').list()
     if not steps[0].is_empty() { fail BadPlan { pointer, reason: "must begin with a slash" } }
     if steps.size - 1 > max_result_depth { fail not_found(pointer) }
@@ -43,31 +64,54 @@ pub fn read(source: [u8], original: json.Node) -> Plan {
       fail BadPlan { pointer, reason: "is the whole response, which can't be marked as a section" }
     }
 
-    plan.put(steps[1..], entry)
+    plan.put(steps[1..], entry, fields.query)
   }
 
   plan.check(original, place.top())
-  plan
+  Timing { parts: plan, schedule: known.schedule }
 }
 
-fn read_entry(node: json.Node) -> Entry {
-  node.deny_unknown_names(["ready", "error", "section", "stream"])
+fn read_fields(member: json.Member, known: Queries) -> Fields {
+  node = member.value
+  node.deny_unknown_names(["ready", "error", "section", "stream", "query"])
   section = node.at("section")
-  Entry {
-    ready: node.at("ready").opt_int(min: 0) else 0,
+  Fields {
+    ready: node.at("ready").opt_int(min: 0),
     error: node.at("error").opt_text(),
     section: section.opt_text().map(word => {
       Need.from_name(word) else fail section.error("must be required or optional")
     }),
-    is_streamed: node.at("stream").opt_bool() else false,
+    is_streamed: node.at("stream").opt_bool(),
+    query: node.at("query").opt_text().map(name => {
+      known.find(name) else fail BadPlan {
+        pointer: member.name,
+        reason: "waits for {json.quote(name)}, which isn't a query",
+      }
+    }),
   }
 }
 
-fn Plan.put(edit self, steps: [Str], take entry: Entry) {
+// Writes the entry out with a plain time and error. Returns none if the time is too late.
+fn Fields.entry(self, timed: Schedule) -> Entry? {
+  own = Entry {
+    ready: @ready else 0,
+    error: @error,
+    section: @section,
+    is_streamed: @is_streamed else false,
+  }
+
+  id = @query else return own
+  end = timed.runs[id].end
+  if timed.error(id) is some(error) { return Entry { ..own, ready: end, error } }
+  Entry { ..own, ready: try end.checked_add(own.ready) }
+}
+
+fn Plan.put(edit self, steps: [Str], take entry: Entry, query: QueryId?) {
   if steps.first() is some(step) {
-    @below.get_or_insert(step, Plan {}).put(steps[1..], entry)
+    @below.get_or_insert(step, Plan {}).put(steps[1..], entry, query)
   } else {
     @entry = entry
+    @query = query
   }
 }
 

@@ -1,5 +1,5 @@
 fn plan_of(source: Str) -> Plan {
-  read(source, json.parse(`{"a/b":{"~":1},"feed":[1,2],"":null}`).root())
+  read(source, json.parse(`{"a/b":{"~":1},"feed":[1,2],"":null}`).root()).parts
 }
 
 test "a pointer finds its part" {
@@ -34,6 +34,9 @@ test "an entry that doesn't suit its part is refused" {
 test "a malformed plan is refused" {
   source = each(
     `[]`,
+    `{"queries":[]}`,
+    `{"queries":null}`,
+    `{"/feed":{"query":5}}`,
     `{"/feed":5}`,
     `{"/feed":null}`,
     `{"/feed":{"redy":5}}`,
@@ -43,4 +46,36 @@ test "a malformed plan is refused" {
     `{"/feed":{"ready":1},"/feed":{"ready":2}}`,
   )
   expect plan_of(source) fails json.Error { .. }
+}
+
+// The query "up" ends at 40, and "down" fails at 70.
+fn with_queries(entries: Str) -> Plan {
+  plan_of(`{"queries":{"up":{"takes":40},"down":{"takes":70,"error":"no"}},` + entries + "}")
+}
+
+test "a part's time counts from its query's end" {
+  expect with_queries(`"":{"query":"up"}`).entry == Entry { ready: 40 }
+  expect with_queries(`"":{"query":"up","ready":2,"error":"own"}`).entry
+    == Entry { ready: 42, error: "own" }
+}
+
+test "a part fails with its query, whatever its own time and error" {
+  expect with_queries(`"":{"query":"down","ready":9223372036854775807,"error":"own"}`).entry
+    == Entry { ready: 70, error: "no" }
+}
+
+test "a part may be ready at the largest time, and no later" {
+  expect with_queries(`"":{"query":"up","ready":9223372036854775767}`).entry.ready
+    == Int.max_value()
+  expect with_queries(`"/feed":{"query":"up","ready":9223372036854775768}`) fails BadPlan {
+    pointer: "/feed",
+    ..,
+  }
+}
+
+test "an entry's query has to exist" {
+  expect plan_of(`{"/feed":{"query":"up"}}`) fails BadPlan {
+    pointer: "/feed",
+    reason: `waits for "up", which isn't a query`,
+  }
 }
