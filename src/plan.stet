@@ -1,10 +1,12 @@
 // What the engineers say about a result's parts, such as when each is ready. In a file, it's an
-// object whose names are JSON Pointers. Here it's a tree that follows the result's own shape.
+// object whose names are JSON Pointers. Here it's a tree that follows the result's own shape, with
+// its stars and queries written out, so the encoder knows nothing of them.
 import json
 import ./chunk { Time }
 import ./exact_json
 import ./fragment { Need }
 import ./place { Place }
+import ./pointers { Matches, Pointers }
 import ./queries { Queries }
 import ./schedule { QueryId, Schedule }
 
@@ -37,6 +39,8 @@ data Fields {
   query: QueryId? = none,
 }
 
+data Written { pointer: Str, fields: Fields, has_reached: Bool = false }
+
 pub data BadPlan { pointer: Text, reason: Text }
 
 const unplanned = Plan {}
@@ -50,25 +54,28 @@ pub fn Plan.child(self, name: Str) -> read Plan {
 pub fn read(source: [u8], original: json.Node) -> Timing {
   document = exact_json.parse(source, max_result_depth)
   known = queries.read(document.root().get("queries"))
-  var plan = Plan {}
+  var entries = List<Written>(), tree = Pointers()
   for member in document.root().entries() {
     pointer = member.name
     if pointer == "queries" { continue }
     fields = read_fields(member, known)
-    entry = fields.entry(known.schedule)
-      else fail BadPlan { pointer, reason: "would be ready after {Int.max_value()} ms" }
     steps = pointer.split('/').list()
     if not steps[0].is_empty() { fail BadPlan { pointer, reason: "must begin with a slash" } }
     if steps.size - 1 > max_result_depth { fail not_found(pointer) }
-    if pointer.is_empty() and entry.section is not none {
+    if pointer.is_empty() and fields.section is not none {
       fail BadPlan { pointer, reason: "is the whole response, which can't be marked as a section" }
     }
 
-    plan.put(steps[1..], entry, fields.query)
+    tree.put(steps[1..], entries.size)
+    entries.push(Written { pointer, fields })
   }
 
-  plan.check(original, place.top())
-  Timing { parts: plan, schedule: known.schedule }
+  parts = write_out(original, place.top(), tree.at_top(), known.schedule, edit entries)
+  if entries.first_where(entry => not entry.has_reached) is some(idle) {
+    fail not_found(idle.pointer)
+  }
+
+  Timing { parts, schedule: known.schedule }
 }
 
 fn read_fields(member: json.Member, known: Queries) -> Fields {
@@ -91,6 +98,17 @@ fn read_fields(member: json.Member, known: Queries) -> Fields {
   }
 }
 
+// Takes from `weaker` each field that this doesn't give.
+fn Fields.over(take self, weaker: Fields) -> Fields {
+  Fields {
+    ready: @ready else weaker.ready,
+    error: @error else weaker.error,
+    section: @section else weaker.section,
+    is_streamed: @is_streamed else weaker.is_streamed,
+    query: @query else weaker.query,
+  }
+}
+
 // Writes the entry out with a plain time and error. Returns none if the time is too late.
 fn Fields.entry(self, timed: Schedule) -> Entry? {
   own = Entry {
@@ -106,38 +124,83 @@ fn Fields.entry(self, timed: Schedule) -> Entry? {
   Entry { ..own, ready: try end.checked_add(own.ready) }
 }
 
-fn Plan.put(edit self, steps: [Str], take entry: Entry, query: QueryId?) {
-  if steps.first() is some(step) {
-    @below.get_or_insert(step, Plan {}).put(steps[1..], entry, query)
-  } else {
-    @entry = entry
-    @query = query
-  }
-}
+// Returns the plan for one part and all that's in it, and marks the entries that reach those.
+fn write_out(
+  node: json.Node,
+  here: Frozen<Place>,
+  matches: Matches,
+  timed: Schedule,
+  edit entries: List<Written>,
+) -> Plan {
+  numbers = matches.numbers()
+  for number in numbers { entries[number].has_reached = true }
+  var reaching = List<read Written>()
+  for number in numbers { reaching.push(entries[number]) }
+  var plan = plan_part(node, here, reaching, timed)
+  if not matches.go_deeper() { return plan }
 
-fn Plan.check(self, node: json.Node, here: Frozen<Place>) {
-  if @entry.is_streamed and node.as_list() is none {
-    fail BadPlan { pointer: here.pointer(), reason: "isn't a list, so it can't be streamed" }
-  }
+  each_child(node, matches, (name, child, inner) => {
+    if inner.is_empty() { return }
+    inside = write_out(child, place.below(here, name), inner, timed, edit entries)
 
-  if @below.is_empty() { return }
-  var unmatched = Set.of(@below.keys())
-  each_child(node, (name, child) => {
-    step = place.pointer_step(name)
-    inner = @below.get(step) else return
-    inner.check(child, place.below(here, name))
-    _ = unmatched.swap_remove(step)
+    // Nothing inside a failing part is sent, and a star could put a long error on every item there.
+    if plan.entry.error is none { plan.below[place.pointer_step(name)] = inside }
   })
 
-  if unmatched.keys().first() is some(step) { fail not_found("{here.pointer()}/{step}") }
+  plan
+}
+
+// Merges the entries that reach a part. The first to give a field wins it.
+fn plan_part(
+  node: json.Node,
+  here: Frozen<Place>,
+  reaching: [read Written],
+  timed: Schedule,
+) -> Plan {
+  var merged = Fields {}
+  for written in reaching { merged = merged.over(written.fields) }
+  if merged.is_streamed == true and node.as_list() is none {
+    fail unsuited(
+      reaching,
+      own => own.is_streamed is not none,
+      here,
+      "isn't a list, so it can't be streamed",
+    )
+  }
+
+  entry = merged.entry(timed) else fail unsuited(
+    reaching,
+    own => own.ready is not none,
+    here,
+    "would be ready after {Int.max_value()} ms",
+  )
+  Plan { entry, query: merged.query }
+}
+
+// Names the entry that won the field at fault, and the part too if a star led to it.
+fn unsuited(
+  reaching: [read Written],
+  has_field: fn(Fields) -> Bool,
+  here: Frozen<Place>,
+  reason: Str,
+) -> BadPlan {
+  winner = reaching.first_where(written => has_field(written.fields))
+    else panic("a default suits every part")
+  if winner.pointer == here.pointer() { return BadPlan { pointer: winner.pointer, reason } }
+  BadPlan {
+    pointer: winner.pointer,
+    reason: "reaches {json.quote(here.pointer())}, which {reason}",
+  }
 }
 
 fn not_found(pointer: Str) -> BadPlan { BadPlan { pointer, reason: "isn't in the result" } }
 
-fn each_child<E>(node: json.Node, visit: fn(Str, json.Node) fails E) {
+fn each_child<E>(node: json.Node, matches: Matches, visit: fn(Str, json.Node, Matches) fails E) {
   match node.value() {
-    :list(items) => for index, item in items { visit("{index}", item) }
-    :object(members) => for member in members { visit(member.name, member.value) }
+    :list(items) => for index, item in items { visit("{index}", item, matches.at_item(index)) }
+    :object(members) => for member in members {
+      visit(member.name, member.value, matches.at_member(member.name))
+    }
     else => {}
   }
 }

@@ -79,3 +79,48 @@ test "an entry's query has to exist" {
     reason: `waits for "up", which isn't a query`,
   }
 }
+
+fn starred(source: Str) -> Plan {
+  read(source, json.parse(`[{"a":1},{"*":2},[3,4],5,[]]`).root()).parts
+}
+
+test "a star passes over the items that lack the rest of its pointer" {
+  plan = starred(`{"/*/a":{"ready":1},"/*/*":{"ready":2}}`)
+  expect plan.child("0").child("a").entry == Entry { ready: 1 }
+  expect plan.child("1").child("*").entry == Entry { ready: 2 }
+  expect plan.child("2").child(each("0", "1")).entry == Entry { ready: 2 }
+  expect plan.child("3").entry == Entry {}
+}
+
+test "0 and false win a merge, and null doesn't" {
+  plan = starred(
+    `{"/2/*":{"ready":9,"stream":true,"error":"x"},"/2/0":{"ready":0,"stream":false},`
+      + `"/2/1":{"ready":null,"error":null,"stream":false}}`
+  )
+  expect plan.child("2").child("0").entry == Entry { ready: 0, error: "x" }
+  expect plan.child("2").child("1").entry == Entry { ready: 9, error: "x" }
+}
+
+test "an entry that reaches no part is refused by its whole pointer" {
+  pointer = each("/*/b", "/*/b/c", "/0/*", "/3/*", "/4/*", "/**", "/*/2", "/9/*")
+  expect starred(`{"/*/a":{},"` + pointer + `":{}}`) fails BadPlan {
+    reason: "isn't in the result",
+    ..,
+  }
+
+  expect starred(`{"/*/b/c":{}}`) fails BadPlan { pointer: "/*/b/c", .. }
+}
+
+test "a merged entry that doesn't suit its part names the pointer that's at fault" {
+  expect starred(`{"/0":{"ready":1},"/*":{"stream":true}}`) fails BadPlan {
+    pointer: "/*",
+    reason: `reaches "/0", which isn't a list, so it can't be streamed`,
+  }
+
+  expect with_queries(
+    `"/feed/*":{"ready":9223372036854775807},"/feed/1":{"query":"up"}`
+  ) fails BadPlan {
+    pointer: "/feed/*",
+    reason: `reaches "/feed/1", which would be ready after 9223372036854775807 ms`,
+  }
+}
