@@ -6,8 +6,9 @@ import system
 import ./chunk { Time }
 import ./encoder
 import ./exact_json
+import ./explain
 import ./failures
-import ./plan { BadPlan }
+import ./plan { BadPlan, Timing }
 import ./report
 import ./schedule { BadQuery }
 import ./stream { Point, Reading }
@@ -18,8 +19,9 @@ data Options { command: Command }
 
 type Command =
   | encode(result: cli.FileOrDash, plan: cli.File)  // write a result as a stream of chunks
-  | assemble(AssembleOptions)                       // show the result that a stream has built up
-  | report(ReportOptions)                           // show when each section became usable, and why
+  | assemble(AssembleOptions)  // show the result that a stream has built up
+  | report(ReportOptions)  // show when each section became usable, and why
+  | explain(result: cli.FileOrDash, plan: cli.File)  // trace each wait back to its queries
 
 data AssembleOptions {
   stream: cli.FileOrDash?,  // standard input by default
@@ -66,10 +68,19 @@ fn run(command: Command) {
     :encode(result_file, plan_file) => encode(result_file, plan_file)
     :assemble(options) => assemble(options)
     :report(options) => print_report(options)
+    :explain(result_file, plan_file) => print_explanation(result_file, plan_file)
   }
 }
 
 fn encode(result_file: cli.FileOrDash, plan_file: cli.File) {
+  (lines, _) = encode_files(result_file, plan_file)
+  io.with_stdout(add => {
+    for line in lines { add(line) }
+  })
+}
+
+// Returns the stream's lines, and the plan that they follow.
+fn encode_files(result_file: cli.FileOrDash, plan_file: cli.File) -> (List<Text>, Timing) {
   result_json = io.reader_or_stdin(result_file.path()).read_all()
   plan_json = io.reader(plan_file.path()).read_all()
   original = exact_json.parse(result_json, plan.max_result_depth) catch e {
@@ -88,9 +99,7 @@ fn encode(result_file: cli.FileOrDash, plan_file: cli.File) {
     fail refused("the chunk for #{e.id} would be 1 GiB or more, which couldn't be read back")
   }
 
-  io.with_stdout(add => {
-    for line in lines { add(line) }
-  })
+  (lines, timing)
 }
 
 fn assemble(options: AssembleOptions) {
@@ -105,6 +114,17 @@ fn print_report(options: ReportOptions) {
   reading = read_stream(options.stream, Point { at: options.at, chunks: options.chunks })
   text = report.format(timeline.sections(reading.response), reading.now)
   io.with_stdout(add => add(text))
+  check_outcome(reading)
+}
+
+// Reads back the very stream that `encode` would print, so that it can't disagree with the report.
+fn print_explanation(result_file: cli.FileOrDash, plan_file: cli.File) {
+  (lines, timing) = encode_files(result_file, plan_file)
+  reading = stream.read(lines.join(""), Point {}) catch _ {
+    panic("encode's stream can be read back")
+  }
+
+  io.with_stdout(add => explain.write(reading.response, timing, add))
   check_outcome(reading)
 }
 

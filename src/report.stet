@@ -74,12 +74,14 @@ pub fn describe_failure(failure: Failure) -> Text {
   "{describe(failure.source)} failed: {failure.message}"
 }
 
-fn describe(source: Source) -> Text {
+fn describe(source: Source) -> Text { "{part_name(source)} (#{source.id})" }
+
+pub fn part_name(source: Source) -> Text {
   prefix = if source.kind is :list { "the rest of " } else { "" }
-  "{prefix}{name(source.place)} (#{source.id})"
+  "{prefix}{name(source.place)}"
 }
 
-fn title(section: Section) -> Text {
+pub fn title(section: Section) -> Text {
   name(section.place) + if section.need is :optional { " (optional)" } else { "" }
 }
 

@@ -58,3 +58,14 @@ fn run_of(query: Query, id: QueryId, runs: Map<QueryId, Run>) -> Run {
 
 // Returns the message that the query fails with, if it fails or is skipped.
 pub fn Schedule.error(self, id: QueryId) -> Text? { @queries[try @runs[id].culprit].error }
+
+// Returns the queries that decided when `last` ended or failed, in the order that they did.
+pub fn Schedule.chain(self, last: QueryId) -> List<QueryId> {
+  var backward: List<QueryId> = [last], first = last
+  while @runs[first].previous is some(previous) {
+    first = previous
+    backward.push(first)
+  }
+
+  backward.reversed()
+}

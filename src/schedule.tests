@@ -11,6 +11,7 @@ test "a query starts when the last that it waits for has ended, in any order" {
     Run { start: 0, end: 60, culprit: none, previous: none },
     Run { start: 0, end: 40, culprit: none, previous: none },
   ]
+  expect timed.chain(0) == [2, 0] and timed.chain(3) == [3]
 }
 
 test "a skipped query takes the earliest failure, and the first listed on a tie" {
@@ -25,6 +26,7 @@ test "a skipped query takes the earliest failure, and the first listed on a tie"
   expect timed.runs[4] == Run { start: none, end: 40, culprit: 3, previous: 3 }
   expect timed.runs[5] == Run { start: none, end: 40, culprit: 3, previous: 4 }
   expect timed.error(5) == "prices down" and timed.error(0) is none
+  expect timed.chain(5) == [3, 4, 5]
 }
 
 test "a circle is refused and spelled out, even if a failure would have skipped it" {

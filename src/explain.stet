@@ -1,0 +1,98 @@
+// Says what the report does, with the chain of queries behind each part that it names.
+import unicode
+import ./fragment { Id }
+import ./plan { Plan, Timing }
+import ./report
+import ./response { Part, Source }
+import ./schedule { QueryId, Schedule }
+import ./timeline
+
+// `whole` is the whole stream that `timing` gave. Sections repeat their chains, which can be long,
+// so the text is passed on a line at a time.
+pub fn write<E>(whole: Part, timing: Timing, add: fn([u8]) fails E) {
+  var feeds = Feeds {}
+  feeds.gather(whole, timing.parts)
+  for section in timeline.sections(whole) {
+    title = printable(report.title(section))
+    if section.usable_at() is some(at) {
+      add("{title}: usable at {at} ms\n")
+      for reason in feeds.reasons(section.wait.latest) { add(reason.line(timing.schedule)) }
+    }
+
+    if section.loss is some(failure) {
+      add("{title}: replaced at {failure.at} ms: {printable(failure.message)}\n")
+      for reason in feeds.reasons([failure.source]) { add(reason.line(timing.schedule)) }
+    }
+  }
+}
+
+// Which query feeds each source. One walk finds them all, however deep they are.
+type Feeds { queries: Map<(Id, Text), QueryId> = Map() }
+
+// A list's items share its placeholder, so their indexes tell them apart.
+fn key(source: Source) -> (Id, Text) {
+  (source.id, if source.place is :below(_, name) { name } else { "" })
+}
+
+fn Feeds.gather(edit self, part: Part, planned: Plan) {
+  match part {
+    :scalar(_) | :missing(_) => {}
+    :failed(failure) => @note(failure.source, planned)
+    :section(_, _, inner) => @gather(inner, planned)
+    :arrived(source, _, inner) => {
+      @note(source, planned)
+      @gather(inner, planned)
+    }
+    :group(shape, children) => for index, child in children {
+      @gather(child, planned.child(shape.child_name(index)))
+    }
+    :streamed(_, _, items) => for index, item in items { @gather(item, planned.child("{index}")) }
+  }
+}
+
+fn Feeds.note(edit self, source: Source, planned: Plan) {
+  if planned.query is some(query) { @queries[key(source)] = query }
+}
+
+// A part, and how many more with the same query share its line.
+data Reason { first: Source, query: QueryId?, more: Size = 0 }
+
+fn Feeds.reasons(self, sources: [Source]) -> List<Reason> {
+  var reasons = List<Reason>(), positions = Map<QueryId, Size>()
+  for source in sources {
+    query: QueryId? = @queries.get(key(source))
+    if query is some(id) {
+      if positions.get(id) is some(position) {
+        reasons[position].more += 1
+        continue
+      }
+
+      positions[id] = reasons.size
+    }
+
+    reasons.push(Reason { first: source, query })
+  }
+
+  reasons
+}
+
+fn Reason.line(self, timed: Schedule) -> Text {
+  var line = "  "
+  if @query is some(last) {
+    for id in timed.chain(last) { line.add("{link(timed, id)} > ") }
+  }
+
+  line.add(printable(report.part_name(@first)))
+  if @more > 0 { line.add(" and {@more} more") }
+  line + "\n"
+}
+
+fn link(timed: Schedule, id: QueryId) -> Text {
+  name = timed.queries[id].name
+  run = timed.runs[id]
+  start = run.start else return "{name} skipped"
+  "{name} {start}-{run.end}" + if run.culprit is none { "" } else { " failed" }
+}
+
+// Treats control characters as the report's cells do.
+fn printable(text: Str) -> Text { unicode.format_table([[text]], []).trim_suffix("\n") }
