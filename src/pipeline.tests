@@ -1,9 +1,11 @@
 // Encodes random pages, reads their streams back, and compares what comes out with the model.
 import json
 import ./encoder
+import ./explain
 import ./failures
 import ./model { Page, Verdict }
-import ./plan
+import ./plan { BadPlan }
+import ./plan_model
 import ./stream { Point }
 import ./timeline
 
@@ -73,5 +75,33 @@ test "at every moment, each section's times and the parts to blame are the model
       reading = stream.read(sent, Point { at })
       expect timeline.sections(reading.response).map(verdict) == page.verdicts(at)
     }
+  }
+}
+
+test "a plan with queries and stars gives the stream of that plan written out" {
+  for seed in 0..2000 {
+    draft = plan_model.random_draft(u32(seed))
+    original = draft.result_json()
+    if draft.is_refused() {
+      expect encoded(original, draft.plan_json()) fails BadPlan { .. }
+    } else {
+      expect encoded(original, draft.plan_json()) == encoded(original, draft.plain_plan_json())
+    }
+  }
+}
+
+fn explained(result_json: Str, plan_json: Str) -> Text? {
+  timing = plan.read(plan_json, json.parse(result_json).root())
+  reading = stream.read(encoded(result_json, plan_json), Point {})
+  var out = List<u8>()
+  explain.write(reading.response, timing, line => out.extend(line))
+  out.into_text()
+}
+
+test "each wait is explained as the model explains it" {
+  for seed in 0..2000 {
+    draft = plan_model.random_draft(u32(seed))
+    if draft.is_refused() { continue }
+    expect explained(draft.result_json(), draft.plan_json()) == draft.explanation()
   }
 }
