@@ -98,19 +98,49 @@ fn read_fields(member: json.Member, known: Queries) -> Fields {
   }
 }
 
-// Takes from `weaker` each field that this doesn't give.
-fn Fields.over(take self, weaker: Fields) -> Fields {
+// Takes each field from the first entry that gives it.
+fn merge(entries: [read Written]) -> Fields {
+  claim result == first_given(entries)
+
+  var merged = Fields {}
+  for index, written in entries {
+    invariant merged == first_given(entries[..index])
+
+    weaker = written.fields
+    merged = Fields {
+      ready: merged.ready else weaker.ready,
+      error: merged.error else weaker.error,
+      section: merged.section else weaker.section,
+      is_streamed: merged.is_streamed else weaker.is_streamed,
+      query: merged.query else weaker.query,
+    }
+  }
+
+  merged
+}
+
+spec fn first_given(entries: [read Written]) -> Fields {
   Fields {
-    ready: @ready else weaker.ready,
-    error: @error else weaker.error,
-    section: @section else weaker.section,
-    is_streamed: @is_streamed else weaker.is_streamed,
-    query: @query else weaker.query,
+    ready: entries.filter_map(written => written.fields.ready).first(),
+    error: entries.filter_map(written => written.fields.error).first(),
+    section: entries.filter_map(written => written.fields.section).first(),
+    is_streamed: entries.filter_map(written => written.fields.is_streamed).first(),
+    query: entries.filter_map(written => written.fields.query).first(),
   }
 }
 
 // Writes the entry out with a plain time and error. Returns none if the time is too late.
 fn Fields.entry(self, timed: Schedule) -> Entry? {
+  claim if result is some(entry) {
+    entry.section == @section and entry.is_streamed == (@is_streamed == true)
+  }
+
+  claim if result is some(entry) {
+    entry.ready == @plain_time(timed) and entry.error == @plain_error(timed)
+  } else {
+    @plain_time(timed) > Int.max_value()
+  }
+
   own = Entry {
     ready: @ready else 0,
     error: @error,
@@ -123,6 +153,17 @@ fn Fields.entry(self, timed: Schedule) -> Entry? {
   if timed.error(id) is some(error) { return Entry { ..own, ready: end, error } }
   Entry { ..own, ready: try end.checked_add(own.ready) }
 }
+
+spec fn Fields.plain_time(self, timed: Schedule) -> Int {
+  run = @run(timed) else return @ready else 0
+  if run.culprit is none { run.end + (@ready else 0) } else { run.end }
+}
+
+spec fn Fields.plain_error(self, timed: Schedule) -> Text? {
+  if @run(timed)?.culprit is some(culprit) { timed.queries[culprit].error } else { @error }
+}
+
+spec fn Fields.run(self, timed: Schedule) -> schedule.Run? { timed.runs.get(try @query) }
 
 // Returns the plan for one part and all that's in it, and marks the entries that reach those.
 fn write_out(
@@ -150,15 +191,14 @@ fn write_out(
   plan
 }
 
-// Merges the entries that reach a part. The first to give a field wins it.
+// `reaching` has the entries that reach the part, with the one that wins first.
 fn plan_part(
   node: json.Node,
   here: Frozen<Place>,
   reaching: [read Written],
   timed: Schedule,
 ) -> Plan {
-  var merged = Fields {}
-  for written in reaching { merged = merged.over(written.fields) }
+  merged = merge(reaching)
   if merged.is_streamed == true and node.as_list() is none {
     fail unsuited(
       reaching,

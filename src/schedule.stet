@@ -1,4 +1,6 @@
 // Works out when each query runs, from what it waits for and how long it takes.
+part proofs/schedule
+
 import graph
 import ./chunk { Time }
 
@@ -21,51 +23,167 @@ pub data Run {
 
 // Each query has the run at its own index.
 pub type Schedule { pub readonly queries: List<Query>, pub readonly runs: List<Run> }
+  claim @runs.size == @queries.size
+  claim every query in @queries {
+    every other in query.after { other < @runs.size }
+  }
+  claim every id, query in @queries {
+    @runs[id].follows(query, id, query.after.map(other => @runs[other]))
+  }
+  claim every run in @runs { has_real_culprit(run, @queries) }
+
+  // No query starts before all that it waits for have ended.
+  claim every id, query in @queries {
+    if @runs[id].start is some(start) {
+      every other in query.after { @runs[other].culprit is none and @runs[other].end <= start }
+    }
+  }
 
 pub data BadQuery { name: Text, reason: Text }
 
 pub fn Schedule.new(take queries: List<Query>) -> Schedule {
+  claim if succeeds { result.queries == old queries }
+  claim every ids: List<QueryId> {
+    if is_circle(ids, old queries) { fails }
+  }
+
   var runs = Map<QueryId, Run>()
-  for id in running_order(queries) { runs[id] = run_of(queries[id], id, runs) }
+  order = running_order(queries)
+  proof order_rules_out_circles(order, queries)
+  for position, id in order {
+    invariant are_right_so_far(runs, queries)
+    invariant every done in order[..position] { runs.has(done) }
+
+    run = run_of(queries[id], id, queries[id].after.map(other => runs[other]))
+    spec before = runs
+    runs[id] = run
+    proof run_is_added(before, runs, queries, id)
+  }
+
   Schedule { runs: List.filled_by(queries.size, id => runs[id]), queries }
 }
 
-// Returns every query, each after those that it waits for.
-fn running_order(queries: [Query]) -> List<u32> {
-  waits = graph.Graph.of(queries, (edges, query) => {
-    for id in query.after { edges.add(id) }
-  })
-
-  waits.reverse_toposort() catch circle {
-    names = circle.nodes.map(id => queries[id].name)
-    fail BadQuery { name: names[0], reason: "waits for itself: {names.join(" -> ")} -> {names[0]}" }
+// Whether each of these queries waits for one of them, as those in a circle of any length do.
+pub spec fn is_circle(ids: [QueryId], queries: [Query]) -> Bool {
+  not ids.is_empty() and every id in ids {
+    id < queries.size and any other in queries[id].after { ids.has(other) }
   }
 }
 
-// `runs` has the queries that this one waits for. Of those that tie, the first in `after` counts.
-fn run_of(query: Query, id: QueryId, runs: Map<QueryId, Run>) -> Run {
-  failed = query.after.filter(other => runs[other].culprit is not none)
-  if failed.min_by(other => runs[other].end) is some(first) {
-    return Run { ..runs[first], start: none, previous: first }
+// Returns every query, each after those that it waits for.
+fn running_order(queries: [Query]) -> List<QueryId> {
+  claim if succeeds { is_running_order(result, queries) }
+
+  waits = graph.Graph.from_edges(queries.size, all_waits(queries))
+    else panic("a plan's queries are known, and it's under 1 GiB")
+  order = waits.reverse_toposort() catch circle {
+    names = circle.nodes.map(id => queries[id].name)
+    fail BadQuery { name: names[0], reason: "waits for itself: {names.join(" -> ")} -> {names[0]}" }
   }
 
-  previous = query.after.max_by(other => runs[other].end)
-  start = if previous is some(last) { runs[last].end } else { 0 }
+  order.map(id => QueryId(id))
+}
+
+// Pairs each query with each one that it waits for.
+fn all_waits(queries: [Query]) -> List<(Int, Int)> {
+  claim every id, query in queries {
+    every other in query.after { result.has((id, other)) }
+  }
+
+  var waits = List<(Int, Int)>()
+  for id, query in queries {
+    waits.append(query.after.map(other => (Int(id), Int(other))))
+  }
+
+  waits
+}
+
+// Whether this is the query's run, given the runs of those in its `after`.
+pub spec fn Run.follows(self, query: Query, id: QueryId, awaited: [Run]) -> Bool {
+  if awaited.size != query.after.size { return false }
+  start = @start else return any index, failed in awaited {
+    is_first_failure(awaited, index)
+      and @previous == query.after[index]
+      and @end == failed.end
+      and @culprit == failed.culprit
+  }
+
+  @end == start + query.takes
+    and (if query.error is none { @culprit is none } else { @culprit == id })
+    and (every other in awaited { other.culprit is none and other.end <= start })
+    and if awaited.is_empty() {
+      start == 0 and @previous is none
+    } else {
+      any index, last in awaited {
+        @previous == query.after[index]
+          and last.end == start
+          and every ahead in 0..index { awaited[ahead].end < start }
+      }
+    }
+}
+
+// Whether the run at `index` failed before the others that did, or ties and is listed ahead.
+pub spec fn is_first_failure(runs: [Run], index: Int) -> Bool {
+  first = runs.get(index) else return false
+  first.culprit is not none and every position, other in runs {
+    if other.culprit is not none {
+      first.end < other.end or (first.end == other.end and index <= position)
+    }
+  }
+}
+
+// `awaited` has the run of each query in `after`. Of those that tie, the first counts.
+fn run_of(query: Query, id: QueryId, awaited: [Run]) -> Run {
+  proved require awaited.size == query.after.size
+  claim if succeeds { result.follows(query, id, awaited) }
+  claim fails
+    == (awaited.all(run => run.culprit is none)
+      and any run in awaited { run.end + query.takes > Int.max_value() })
+
+  if awaited.find_min_by(run => (run.culprit is none, run.end)) is some(first)
+      and awaited[first].culprit is not none {
+    return Run { ..awaited[first], start: none, previous: query.after[first] }
+  }
+
+  last = awaited.find_max_by(run => run.end)
+  previous = last.map(index => query.after[index])
+  start = if last is some(index) { awaited[index].end } else { 0 }
   end = start.checked_add(query.takes)
     else fail BadQuery { name: query.name, reason: "would end after {Int.max_value()} ms" }
   Run { start, end, culprit: if query.error is none { none } else { id }, previous }
 }
 
 // Returns the message that the query fails with, if it fails or is skipped.
-pub fn Schedule.error(self, id: QueryId) -> Text? { @queries[try @runs[id].culprit].error }
+pub fn Schedule.error(self, id: QueryId) -> Text? {
+  claim (result is none) == (@runs[id].culprit is none)
+
+  @queries[try @runs[id].culprit].error
+}
 
 // Returns the queries that decided when `last` ended or failed, in the order that they did.
 pub fn Schedule.chain(self, last: QueryId) -> List<QueryId> {
+  claim result.last() == last and every id in result { id < @runs.size }
+
+  // It begins at 0 and has no gap.
+  claim @runs[result[0]].start == 0
+  claim every index in 1..result.size { @is_link(result[index - 1], result[index]) }
+
   var backward: List<QueryId> = [last], first = last
   while @runs[first].previous is some(previous) {
+    invariant backward.first() == last and backward.last() == first
+    invariant every index in 1..backward.size { @is_link(backward[index], backward[index - 1]) }
+
     first = previous
     backward.push(first)
   }
 
   backward.reversed()
+}
+
+// Whether `later` waits for `earlier`, and starts or is skipped just as that ends or fails.
+pub spec fn Schedule.is_link(self, earlier: QueryId, later: QueryId) -> Bool {
+  run = @runs.get(later) else return false
+  run.previous == earlier
+    and @queries[later].after.has(earlier)
+    and (run.start else run.end) == @runs[earlier].end
 }
