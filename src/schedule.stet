@@ -52,6 +52,8 @@ pub fn Schedule.new(take queries: List<Query>) -> Schedule {
   proof order_rules_out_circles(order, queries)
   for position, id in order {
     invariant are_right_so_far(runs, queries)
+
+    // So each query finds the runs of those that it waits for.
     invariant every done in order[..position] { runs.has(done) }
 
     run = run_of(queries[id], id, queries[id].after.map(other => runs[other]))
