@@ -325,3 +325,12 @@ test "a bad field is refused with its query's name" with scenarios {
       == refusal(`"queries.auth.takes": is needed`)
   })
 }
+
+test "a query or a field that's given twice is refused by name" with scenarios {
+  with_tool(() => {
+    expect run_on("encode", "1", [`"queries":{"auth":{"takes":1},"auth":{"takes":2}}`])
+      == refusal(`"queries.auth": is given twice`)
+    expect run_on("encode", "[1]", [`"/*":{"ready":1,"ready":2}`])
+      == refusal(`"/*.ready": is given twice`)
+  })
+}
