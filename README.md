@@ -1,6 +1,6 @@
 # Deferred Response Assembler
 
-`deferred` sends a JSON result in installments, with numbered placeholders for its slow parts. It also reads such a stream back, to show the result at any point, when each section became usable, and which part kept it waiting.
+`deferred` sends a JSON result in installments, with numbered placeholders for its slow parts. It also reads such a stream back, to show the result at any point, when each section became usable, and which part kept it waiting. Given the queries behind the parts, it traces each wait back to them.
 
 ## Running it
 Build it, and encode the example result with its plan:
@@ -45,9 +45,54 @@ A plan is a JSON object that names parts of the result by JSON Pointer, such as 
 |-|-|
 | `"ready": 120` | When the part is ready, in whole milliseconds after the request |
 | `"error": "timed out"` | The part fails at that time instead |
+| `"query": "posts"` | `ready` counts from that query's end. If the query fails, the part fails at that moment with that message, whatever its own `ready` and `error` |
 | `"stream": true` | This list's items are sent one at a time, in order |
 | `"section": "required"` | The part gets a line in the report. Top-level parts always do |
 | `"section": "optional"` | The same, and nothing around it waits for it. A failure replaces the nearest such section, or else the whole response |
+
+### Stars
+On a list, the step `*` means every item, as in `/feed/*/likes`. Items that lack the rest of the pointer are passed over, but an entry that reaches no part at all is refused. On an object, `*` is an ordinary name.
+
+Entries that reach the same part are merged field by field. If two give the same field, even as 0 or false, the winner is the one with an index at the first step where their pointers differ. So `/grid/0/*` beats `/grid/*/1`.
+
+### Queries
+The member `queries` says how long each query takes, and what it waits for. This is [examples/home.queries.json](examples/home.queries.json):
+
+    {
+      "queries": {
+        "auth": {"takes": 40},
+        "posts": {"after": ["auth"], "takes": 200},
+        "bids": {"after": ["auth"], "takes": 50, "error": "timed out"},
+        "banner": {"after": ["bids"], "takes": 10}
+      },
+      "/header/user": {"query": "auth"},
+      "/feed/*": {"query": "posts"},
+      "/sidebar/trending": {"ready": 120},
+      "/sidebar/ads": {"section": "optional"},
+      "/sidebar/ads/banner": {"query": "banner"}
+    }
+
+- A name is made of ASCII letters, digits, `_` and `-`. Queries come in any order.
+- A query starts when all in its `after` have ended, or at 0 if it has none. It ends `takes` milliseconds later, or fails then if it has an `error`.
+- If any in its `after` fails, it's skipped: it fails at the earliest such failure's time, with that message. On a tie, the first in `after` counts.
+- An unknown query, a name twice in one `after` and a circle of queries are refused, even if no part uses them.
+
+## Explaining each wait
+`explain` takes the same input as `encode`. It has the sections, times and exit code of the report on that stream, and puts each part after the chain of queries that led to it:
+
+    $ tmp/deferred explain examples/home.json examples/home.queries.json
+    whole response: usable at 240 ms
+      auth 0-40 > posts 40-240 > /feed/0 and 2 more
+    /header: usable at 40 ms
+      auth 0-40 > /header/user
+    /feed: usable at 240 ms
+      auth 0-40 > posts 40-240 > /feed/0 and 2 more
+    /sidebar: usable at 120 ms
+      /sidebar/trending
+    /sidebar/ads (optional): replaced at 90 ms: timed out
+      auth 0-40 > bids 40-90 failed > banner skipped > /sidebar/ads/banner
+
+Before each query stands the one in its `after` that ended last (the first listed, on a tie), or, if it was skipped, the one whose failure it took. Under one status, parts with the same query share a line.
 
 ## The stream
 Each chunk is one line of JSON, with its time and the placeholder that it's for. Number 0 is the whole response. This is the example's stream:
@@ -66,7 +111,7 @@ Each chunk is one line of JSON, with its time and the placeholder that it's for.
 - Times never go back. A placeholder stands in just one place, and appears there before any chunk for it.
 
 ## Limits
-A result may nest 1,000 levels deep, and a stream 5,000, counting its sections and placeholders. A result, a plan and each chunk have to be under 1 GiB, and `encode` refuses a result that would need a longer chunk. An object can't repeat a name, and a name can't hold half a surrogate pair. Input is read whole before anything is printed: a 64 MB result with a million slow parts takes about 4 seconds and up to 2 GB for each command. Memory follows the number of parts, so an 8 MB list of four million sections takes about as much. A report gives each section all of its reasons in full, and can be far larger than its stream if many sections share them.
+A result may nest 1,000 levels deep, and a stream 5,000, counting its sections and placeholders. A result, a plan and each chunk have to be under 1 GiB, and `encode` refuses a result that would need a longer chunk. No time, whether given or added up, may pass 9,223,372,036,854,775,807 ms. An object can't repeat a name, and a name can't hold half a surrogate pair. Input is read whole before anything is printed: a 64 MB result with a million slow parts takes about 4 seconds and up to 2 GB for each command. Memory follows the number of parts, so an 8 MB list of four million sections takes about as much. A report gives each section all of its reasons in full, and can be far larger than its stream if many sections share them. `explain` repeats chains in the same way. It takes about as long as `encode` and `report` together: a tenth of a second for a chain of 100,000 queries, and a second for a star over 300,000 items.
 
 ## What's proved and what's tested
 The proofs begin with a parsed result and plan, or with parsed chunks. They hold for every input on which the code returns, so they don't rule out a crash. Proved:
@@ -90,15 +135,23 @@ The proofs begin with a parsed result and plan, or with parsed chunks. They hold
 - Each part, or its failure, arrives at the first moment when it, the parts around it and the streamed items ahead of those that aren't optional are all ready. Nothing inside a failing part arrives.
 - With no failures, the assembled JSON is the parsed result's, with the same values and names in the same order.
 
+**Queries** (src/schedule.stet, src/plan.stet)
+- Queries that wait for each other in a circle, however indirectly, are refused, and no query starts before all that it waits for have ended.
+- If the queries are accepted, each one starts, ends, fails or is skipped just as described above, ties included.
+- A query's chain ends with that query, begins at 0 and has no gap. Each query in it starts, or is skipped, just as the one before it ends or fails, and that's the one that's described above.
+- Given the entries that reach a part, in the order that they win, each field comes from the first that gives it. The part's plain time and error follow from those fields and its query's outcome.
+
 That a line is short enough to be read back is checked each time that one is written.
 
 Only tested:
 - Writing a chunk as a line and parsing it again. The round trip is proved for the chunks, and not for the bytes between them.
 - That parsing a result keeps its numbers and strings, and that a plan's pointers and the default for top-level sections reach the right parts.
+- That a plan with queries and stars gives the stream of that plan written out. Reading the queries, finding the entries that reach each part and putting those in order aren't proved, and nor is that a good plan is accepted.
+- That `explain` finds each part's query, which parts share a line, and its text.
 - Splitting a stream into lines, stopping at `--at` or `--chunks`, noticing that it's cut short, telling half a chunk from a malformed one, and the exit codes.
 - That the commands put the proved steps together, as when `assemble` replaces the failed sections before it prints.
 - That the pointer which names a section, or a part that's blamed, is spelled right.
 - That `encode` sends failures that tie in document order, and that a section's reasons are listed once each and in that order.
 - The report's text and bars, the text of the markers for what's missing or has failed, `--pretty`, and the reason that's given for a refusal.
 
-The tests compare 1,000 random pages with one separate model, and 600 random streams that other senders might write with another, at points all along the stream. They also cut good and damaged chunks at every byte, and run wide and deep inputs and the longest chunk through the built program.
+The tests compare 1,000 random pages with one separate model, and 600 random streams that other senders might write with another, at points all along the stream. A third writes out and explains 2,000 random plans with queries and stars. The tests also cut good and damaged chunks at every byte, and run wide and deep inputs, long chains of queries and the longest chunk through the built program.

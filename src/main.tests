@@ -95,6 +95,7 @@ test "awkward numbers, strings and names come back exactly, even indented" with 
 
 const home: [u8] = embed "../examples/home.json"
 const home_plan: [u8] = embed "../examples/home.plan.json"
+const home_queries: [u8] = embed "../examples/home.queries.json"
 
 test "report explains the example page" with scenarios {
   with_tool(() => {
@@ -121,6 +122,26 @@ test "report explains the example page" with scenarios {
       /sidebar/ads (optional)  .....................  waiting          needs /sidebar/ads/banner (#4)
       """
     expect run_command("report --at 100", input: sent) == printed(partway)
+  })
+}
+
+test "explain traces the example page's waits" with scenarios {
+  with_tool(() => {
+    write_file("home", home)
+    write_file("plan", home_queries)
+    expected = """
+      whole response: usable at 240 ms
+        auth 0-40 > posts 40-240 > /feed/0 and 2 more
+      /header: usable at 40 ms
+        auth 0-40 > /header/user
+      /feed: usable at 240 ms
+        auth 0-40 > posts 40-240 > /feed/0 and 2 more
+      /sidebar: usable at 120 ms
+        /sidebar/trending
+      /sidebar/ads (optional): replaced at 90 ms: timed out
+        auth 0-40 > bids 40-90 failed > banner skipped > /sidebar/ads/banner
+      """
+    expect run_command("explain home plan") == printed(expected)
   })
 }
 
