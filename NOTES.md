@@ -1,11 +1,9 @@
 # Notes
 
 ## Open questions
-The ticket on queries and stars leaves these open. These are the answers that the program gives today.
+The ticket on deadlines leaves this open. This is the answer that the program gives today.
 
-- **Can one item opt out of a star's `query`, `error` or `section`?** No, it can only give another. A field that's `null` counts as left out, as it always has. The alternative is for `null` to win a merge, as 0 and false do.
-- **Does a part take the query of the part around it?** No. Its `ready` counts from the request, and `explain` gives it no chain, unless an entry that reaches it names a query.
-- **Should a star over an empty list be refused?** Yes, if its entry then reaches no part. So a plan with `/feed/*` can't be used for a result whose feed is empty.
+- **How should `explain` show a query whose deadline passes while it's still waiting for another?** As `auth 0-500 > bids failed at 300 > /ads`. It has no start, since by rule 7 it never ran. The query that it was waiting for stays in the chain with its real times, so that the chain begins at 0 (rule 9), though those times pass the deadline. The alternative is `bids skipped`, which wouldn't say whose deadline passed.
 
 ## Rules that must always hold
 1. No placeholder is settled twice, and nothing is added to a list that has ended.
@@ -17,6 +15,8 @@ The ticket on queries and stars leaves these open. These are the answers that th
 7. Queries that wait for each other in a circle, however indirectly, are refused, and no query starts before all that it waits for have ended.
 8. A plan with queries and stars gives exactly the stream of that plan written out with plain pointers, times and errors.
 9. Every chain begins at 0 and has no gap: each query in it that ran starts just as the one before it ends.
+10. No query runs past its deadline.
+11. If every deadline is met, the stream is exactly that of the plan without them.
 
 ## Other rules
 - Of several failures in one section, the first to arrive is shown. `encode` sends those that tie in document order.
@@ -28,10 +28,11 @@ The ticket on queries and stars leaves these open. These are the answers that th
 - With both `--at` and `--chunks`, the earlier point counts. The chunks after the point are still checked, and a stream that's cut short after it still exits with 3.
 - If the whole response has failed and the stream is also cut short, the exit code is 4.
 - A stream may have blank lines and CR LF. Half a chunk at the very end means that it was cut short, unless everything was already settled, in which case it's refused. So is a last line that no more bytes could make into a JSON object.
-- A plan is refused if an entry reaches no part of the result, or marks the whole response as a section. An entry that loses every field in a merge has still reached its part, and its query still has to exist.
+- A plan is refused if an entry marks the whole response as a section. An entry that loses every field in a merge has still reached its part, and its query still has to exist.
 - That a streamed part is a list, and that its time isn't too late, are judged after its entries are merged.
-- A time that never comes isn't too late, so a skipped query's `takes` isn't added to anything, and nor is the `ready` of a part whose query fails.
+- A time that never comes isn't too late, so a skipped query's `takes` isn't added to anything, and nor is the `ready` of a part whose query fails, or of an entry that reaches no part.
 - A part with its own `error`, whose query ends well, fails `ready` after that end. No query in its chain is shown as failed.
+- A query whose wait ends just at its deadline does start. Unless it takes 0 ms, it fails at once, as in `bids 40-40 failed`.
 
 ### Settled by the owner
 - A section is usable once it has arrived with everything inside it, apart from optional sections inside it. A streamed list has to have ended. For a list to be usable with just its first items, mark the later ones optional.
@@ -45,3 +46,6 @@ The ticket on queries and stars leaves these open. These are the answers that th
 - A list item's failure waits for the items before it, unless the item is optional. So one that fails at 10 ms, behind one that's ready at 500, is reported at 500.
 - A report repeats a reason for every section that has it. So a 10 KB error that replaces 20,000 sections gives 200 MB, and 4,000 nested sections around 20,000 missing parts take 2 GB, even if they're replaced.
 - Past the last chunk, `--at` shows the end of the stream, so a report's bars stop at that chunk's time.
+- One item can't opt out of a star's `query`, `error` or `section`. It can only give another, since a field that's `null` counts as left out.
+- A part doesn't take the query of the part around it. Its `ready` counts from the request, and `explain` gives it no chain, unless an entry that reaches it names a query.
+- An entry that reaches no part is accepted, and does nothing, if the first step of its pointer that finds nothing anywhere is a `*` that met an empty list. So one plan also serves an empty feed. Its fields and its query are still checked, and any other entry that reaches no part is refused.
