@@ -90,7 +90,8 @@ fn Reason.line(self, timed: Schedule) -> Text {
 fn link(timed: Schedule, id: QueryId) -> Text {
   name = timed.queries[id].name
   run = timed.runs[id]
-  start = run.start else return "{name} skipped"
+  if timed.is_skipped(id) { return "{name} skipped" }
+  start = run.start else return "{name} failed at {run.end}"
   "{name} {start}-{run.end}" + if run.culprit is none { "" } else { " failed" }
 }
 

@@ -182,7 +182,11 @@ spec fn Fields.plain_time(self, timed: Schedule) -> Int {
 }
 
 spec fn Fields.plain_error(self, timed: Schedule) -> Text? {
-  if @run(timed)?.culprit is some(culprit) { timed.queries[culprit].error } else { @error }
+  culprit = @run(timed)?.culprit else return @error
+  match culprit {
+    :error_of(failed) => timed.queries[failed].error
+    :deadline => "deadline passed"
+  }
 }
 
 spec fn Fields.run(self, timed: Schedule) -> schedule.Run? { timed.runs.get(try @query) }

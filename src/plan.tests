@@ -40,6 +40,7 @@ test "a malformed plan is refused" {
     `{"/feed":5}`,
     `{"/feed":null}`,
     `{"/feed":{"redy":5}}`,
+    `{"/feed":{"deadline":5}}`,
     `{"/feed":{"ready":-5}}`,
     `{"/feed":{"ready":0.5}}`,
     `{"/feed":{"section":"maybe"}}`,

@@ -27,7 +27,7 @@ pub fn Queries.find(self, name: Str) -> QueryId? { @ids.get(name) }
 fn read_query(member: json.Member, ids: Map<Text, QueryId>) -> Query {
   name = member.name
   node = member.value
-  node.deny_unknown_names(["after", "takes", "error"])
+  node.deny_unknown_names(["after", "takes", "error", "deadline"])
   var after = Set<QueryId>()
   for other in (node.at("after").opt_list(item => item.text()) else []) {
     id = ids.get(other)
@@ -44,5 +44,6 @@ fn read_query(member: json.Member, ids: Map<Text, QueryId>) -> Query {
     after: after.keys(),
     takes: node.at("takes").int(min: 0),
     error: node.at("error").opt_text(),
+    deadline: node.at("deadline").opt_int(min: 0),
   }
 }

@@ -1,4 +1,4 @@
-// Works out when each query runs, from what it waits for and how long it takes.
+// Works out when each query runs, from what it waits for, how long it takes and its deadline.
 part proofs/schedule
 
 import graph
@@ -11,13 +11,17 @@ pub data Query {
   name: Text,
   after: List<QueryId> = [],
   takes: Time,
-  error: Text? = none,  // The query fails with this when it would have ended.
+  error: Text? = none,     // The query fails with this when it would have ended.
+  deadline: Time? = none,  // It counts from the request, and not from the query's start.
 }
 
+// What a query failed with. A skipped query has the same one as the query whose failure it took.
+pub type Culprit = error_of(QueryId) | deadline
+
 pub data Run {
-  start: Time?,        // It's none if the query was skipped.
+  start: Time?,        // It's none if the query was skipped, or was still waiting at its deadline.
   end: Time,           // when it ended or failed
-  culprit: QueryId?,   // the query whose error it failed with, which may be itself
+  culprit: Culprit?,   // It's none if the query ended well.
   previous: QueryId?,  // the query that stands before it in a chain
 }
 
@@ -103,25 +107,40 @@ fn all_waits(queries: [Query]) -> List<(Int, Int)> {
 // Whether this is the query's run, given the runs of those in its `after`.
 pub spec fn Run.follows(self, query: Query, id: QueryId, awaited: [Run]) -> Bool {
   if awaited.size != query.after.size { return false }
-  start = @start else return any index, failed in awaited {
-    is_first_failure(awaited, index)
-      and @previous == query.after[index]
-      and @end == failed.end
-      and @culprit == failed.culprit
-  }
-
-  @end == start + query.takes
-    and (if query.error is none { @culprit is none } else { @culprit == id })
-    and (every other in awaited { other.culprit is none and other.end <= start })
-    and if awaited.is_empty() {
-      start == 0 and @previous is none
-    } else {
-      any index, last in awaited {
-        @previous == query.after[index]
-          and last.end == start
-          and every ahead in 0..index { awaited[ahead].end < start }
+  if awaited.is_empty() { return @previous is none and @runs_from(0, query, id) }
+  any index, other in awaited {
+    @previous == query.after[index]
+      and if other.culprit is none {
+        is_last_to_end(awaited, index) and @runs_from(other.end, query, id)
+      } else {
+        is_first_failure(awaited, index)
+          and @start is none
+          and @ends_as(other.end, other.culprit, query.deadline)
       }
-    }
+  }
+}
+
+// Whether this is the run of a query that's free to start at `start`.
+pub spec fn Run.runs_from(self, start: Time, query: Query, id: QueryId) -> Bool {
+  own: Culprit? = if query.error is none { none } else { :error_of(id) }
+  @ends_as(start + query.takes, own, query.deadline)
+    and if query.deadline is some(at) and at < start { @start is none } else { @start == start }
+}
+
+// Whether it ends at `due` with this culprit, or else fails at a deadline that comes before that.
+pub spec fn Run.ends_as(self, due: Int, culprit: Culprit?, deadline: Time?) -> Bool {
+  if deadline is some(at) and at < due {
+    @end == at and @culprit is some(:deadline)
+  } else {
+    @end == due and @culprit == culprit
+  }
+}
+
+// Whether all ended well, and the run at `index` did so last, or ties and is listed ahead.
+pub spec fn is_last_to_end(runs: [Run], index: Int) -> Bool {
+  last = runs.get(index) else return false
+  (every other in runs { other.culprit is none and other.end <= last.end })
+    and every ahead in 0..index { runs[ahead].end < last.end }
 }
 
 // Whether the run at `index` failed before the others that did, or ties and is listed ahead.
@@ -139,30 +158,54 @@ fn run_of(query: Query, id: QueryId, awaited: [Run]) -> Run {
   proved require awaited.size == query.after.size
   claim if succeeds { result.follows(query, id, awaited) }
   claim fails
-    == (awaited.all(run => run.culprit is none)
+    == (query.deadline is none
+      and awaited.all(run => run.culprit is none)
       and any run in awaited { run.end + query.takes > Int.max_value() })
 
   if awaited.find_min_by(run => (run.culprit is none, run.end)) is some(first)
       and awaited[first].culprit is not none {
-    return Run { ..awaited[first], start: none, previous: query.after[first] }
+    skipped = Run { ..awaited[first], start: none, previous: query.after[first] }
+    if query.deadline is some(deadline) and deadline < skipped.end {
+      return Run { ..skipped, end: deadline, culprit: :deadline }
+    }
+
+    return skipped
   }
 
   last = awaited.find_max_by(run => run.end)
   previous = last.map(index => query.after[index])
   start = if last is some(index) { awaited[index].end } else { 0 }
+  if query.deadline is some(deadline) and deadline - start < query.takes {
+    return Run {
+      start: if start <= deadline { start } else { none },
+      end: deadline,
+      culprit: :deadline,
+      previous,
+    }
+  }
+
   end = start.checked_add(query.takes)
     else fail BadQuery { name: query.name, reason: "would end after {Int.max_value()} ms" }
-  Run { start, end, culprit: if query.error is none { none } else { id }, previous }
+  Run { start, end, culprit: if query.error is none { none } else { :error_of(id) }, previous }
 }
 
 // Returns the message that the query fails with, if it fails or is skipped.
 pub fn Schedule.error(self, id: QueryId) -> Text? {
   claim (result is none) == (@runs[id].culprit is none)
 
-  @queries[try @runs[id].culprit].error
+  match try @runs[id].culprit {
+    :error_of(failed) => @queries[failed].error
+    :deadline => "deadline passed"
+  }
 }
 
-// Returns the queries that decided when `last` ended or failed, in the order that they did.
+// Whether the query took another's failure. If its deadline came before that, it didn't.
+pub fn Schedule.is_skipped(self, id: QueryId) -> Bool {
+  run = @runs[id]
+  run.start is none and run.previous is some(previous) and @runs[previous].end == run.end
+}
+
+// Returns the queries that led to `last`, each before the one that it kept waiting.
 pub fn Schedule.chain(self, last: QueryId) -> List<QueryId> {
   claim result.last() == last and every id in result { id < @runs.size }
 
@@ -182,10 +225,15 @@ pub fn Schedule.chain(self, last: QueryId) -> List<QueryId> {
   backward.reversed()
 }
 
-// Whether `later` waits for `earlier`, and starts or is skipped just as that ends or fails.
+// Whether `later` waits for `earlier`, and starts or is skipped just as that ends or fails,
+// unless it has already failed at its own deadline without starting.
 pub spec fn Schedule.is_link(self, earlier: QueryId, later: QueryId) -> Bool {
   run = @runs.get(later) else return false
   run.previous == earlier
     and @queries[later].after.has(earlier)
-    and (run.start else run.end) == @runs[earlier].end
+    and if @queries[later].deadline is some(deadline) and deadline < @runs[earlier].end {
+      run.start is none and run.end == deadline and run.culprit is some(:deadline)
+    } else {
+      (run.start else run.end) == @runs[earlier].end
+    }
 }
