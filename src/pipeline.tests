@@ -5,7 +5,7 @@ import ./explain
 import ./failures
 import ./model { Page, Verdict }
 import ./plan { BadPlan }
-import ./plan_model
+import ./plan_model { Draft }
 import ./stream { Point }
 import ./timeline
 
@@ -78,15 +78,31 @@ test "at every moment, each section's times and the parts to blame are the model
   }
 }
 
+fn draft_of(seed: u32, has_deadlines: Bool) -> Draft {
+  draft = plan_model.random_draft(seed)
+  if has_deadlines { draft.with_random_deadlines(seed) } else { draft }
+}
+
 test "a plan with queries and stars gives the stream of that plan written out" {
+  has_deadlines = each(false, true)
   for seed in 0..2000 {
-    draft = plan_model.random_draft(u32(seed))
+    draft = draft_of(u32(seed), has_deadlines)
     original = draft.result_json()
     if draft.is_refused() {
       expect encoded(original, draft.plan_json()) fails BadPlan { .. }
     } else {
       expect encoded(original, draft.plan_json()) == encoded(original, draft.plain_plan_json())
     }
+  }
+}
+
+test "deadlines that are all met leave the stream as it was" {
+  for seed in 0..2000 {
+    draft = plan_model.random_draft(u32(seed))
+    if draft.is_refused() { continue }
+    original = draft.result_json()
+    met = draft.with_met_deadlines(slack: seed % 3)
+    expect encoded(original, met.plan_json()) == encoded(original, draft.plan_json())
   }
 }
 
@@ -99,8 +115,9 @@ fn explained(result_json: Str, plan_json: Str) -> Text? {
 }
 
 test "each wait is explained as the model explains it" {
+  has_deadlines = each(false, true)
   for seed in 0..2000 {
-    draft = plan_model.random_draft(u32(seed))
+    draft = draft_of(u32(seed), has_deadlines)
     if draft.is_refused() { continue }
     expect explained(draft.result_json(), draft.plan_json()) == draft.explanation()
   }

@@ -4,7 +4,7 @@ import random
 import ./model { Form, Mark, Page, Piece }
 
 // A query. It only waits for those before it in the list, but they're shuffled in the plan.
-data Job { after: List<Int>, takes: Int, is_failing: Bool }
+data Job { after: List<Int>, takes: Int, is_failing: Bool, deadline: Int? = none }
 
 // An entry of the plan, or all that the entries say of one piece.
 data Rule { pointer: Text, ready: Int?, error: Text?, mark: Mark?, is_streamed: Bool?, job: Int? }
@@ -27,6 +27,25 @@ pub fn random_draft(seed: u32) -> Draft {
   }
 
   draft
+}
+
+// Jobs take so little time that a deadline often ties with a start or an end.
+pub fn Draft.with_random_deadlines(take self, seed: u32) -> Draft {
+  var rng = random.new(seed +% 2_000_000)
+  for edit job in @jobs {
+    if rng.below(2) == 0 { job.deadline = rng.below(4) }
+  }
+
+  self
+}
+
+// Gives each job a deadline that it meets with `slack` to spare.
+pub fn Draft.with_met_deadlines(self, slack: Int) -> Draft {
+  jobs = List.filled_by(@jobs.size, index => {
+    Job { ..@jobs[index], deadline: @fate(index).at + slack }
+  })
+
+  Draft { ..self, jobs }
 }
 
 // Gives objects members whose names look like a star and an index.
@@ -72,7 +91,8 @@ pub fn Draft.plan_json(self) -> Text {
     job = @jobs[index]
     after = job.after.map(other => "\"q{other}\"").join(",")
     error = if job.is_failing { ",\"error\":\"q{index} down\"" } else { "" }
-    "\"q{index}\":\{\"after\":[{after}],\"takes\":{job.takes}{error}}"
+    deadline = job.deadline.map(at => ",\"deadline\":{at}") else ""
+    "\"q{index}\":\{\"after\":[{after}],\"takes\":{job.takes}{error}{deadline}}"
   })
 
   object_of(@rules.map(rule => rule.member()) + ["\"queries\":" + object_of(queries)])
@@ -135,7 +155,8 @@ fn Draft.plain(self, piece: Piece) -> Rule {
 // When a job ended or failed. Its chain ends with " > ".
 data Fate { at: Int, error: Text?, chain: Text }
 
-// Watches the job's `after` a millisecond at a time, until one fails or all have ended.
+// Watches the job's `after` a millisecond at a time, until one fails or all have ended, and then
+// the job itself. In each millisecond, the deadline is looked at last.
 fn Draft.fate(self, index: Int) -> Fate {
   job = @jobs[index]
   awaited = job.after.map(other => @fate(other))
@@ -146,17 +167,37 @@ fn Draft.fate(self, index: Int) -> Fate {
     }
 
     if awaited.all(other => other.at <= now) { break }
+    if job.deadline == now {
+      return missed(now, "{holdup(awaited).chain}q{index} failed at {now}")
+    }
+
     now += 1
   }
 
   before = awaited.first_where(other => other.at == now)?.chain else ""
-  at = now + job.takes
+  var at = now
+  while at < now + job.takes {
+    if job.deadline == at { return missed(at, "{before}q{index} {now}-{at} failed") }
+    at += 1
+  }
+
   ran = "{before}q{index} {now}-{at}"
   if job.is_failing {
     return Fate { at, error: "q{index} down", chain: "{ran} failed > " }
   }
 
   Fate { at, error: none, chain: "{ran} > " }
+}
+
+fn missed(at: Int, chain: Str) -> Fate {
+  Fate { at, error: "deadline passed", chain: "{chain} > " }
+}
+
+// The one that would have ended the wait: the first to fail, or else the last to end.
+fn holdup(awaited: [Fate]) -> Fate {
+  failed = awaited.filter(other => other.error is not none)
+  if failed.is_empty() { return awaited.sorted_by(other => -other.at)[0] }
+  failed.sorted_by(other => other.at)[0]
 }
 
 // A star may have put "stream" on something that isn't a list.
