@@ -475,3 +475,36 @@ test "a bad deadline is refused as a bad `takes` is" with scenarios {
     }
   })
 }
+
+test "a plan with a star serves an empty feed" with scenarios {
+  with_tool(() => {
+    shown = run_on("encode", `{"user":"Ada","feed":[]}`, [
+      `"queries":{"auth":{"takes":40}`,
+      `"likes":{"after":["auth"],"takes":60}}`,
+      `"/user":{"query":"auth"}`,
+      `"/feed/*/likes":{"query":"likes"}`,
+    ])
+    lines = [
+      `{"at":0,"id":0,"value":{"user":{"$section":{"$wait":1}},"feed":{"$section":[]}}}`,
+      `{"at":40,"id":1,"value":"Ada"}`,
+    ]
+    expect shown == printed(lines.join("\n"))
+  })
+}
+
+test "one empty list doesn't hide a misspelling that another list shows" with scenarios {
+  with_tool(() => {
+    original = `{"feed":[{"comments":[]},{"comments":[{"by":"Ada"}]}]}`
+    expect run_on("encode", original, [`"/feed/*/comments/*/yb":{"ready":5}`])
+      == refusal(`"/feed/*/comments/*/yb" isn't in the result`)
+  })
+}
+
+test "one empty list is enough for a star that finds nothing" with scenarios {
+  with_tool(() => {
+    original = `{"feed":[{"comments":[]},{"comments":null},{}]}`
+    expect run_on("encode", original, [`"/feed/*/comments/*/by":{"ready":5}`]) == printed(
+      `{"at":0,"id":0,"value":{"feed":{"$section":[{"comments":[]},{"comments":null},{}]}}}`
+    )
+  })
+}

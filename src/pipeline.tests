@@ -83,16 +83,23 @@ fn draft_of(seed: u32, has_deadlines: Bool) -> Draft {
   if has_deadlines { draft.with_random_deadlines(seed) } else { draft }
 }
 
+fn check_stream(draft: Draft) {
+  original = draft.result_json()
+  if draft.is_refused() {
+    expect encoded(original, draft.plan_json()) fails BadPlan { .. }
+  } else {
+    expect encoded(original, draft.plan_json()) == encoded(original, draft.plain_plan_json())
+  }
+}
+
 test "a plan with queries and stars gives the stream of that plan written out" {
   has_deadlines = each(false, true)
+  for seed in 0..2000 { check_stream(draft_of(u32(seed), has_deadlines)) }
+}
+
+test "an entry that reaches no part is refused or does nothing, as the model says" {
   for seed in 0..2000 {
-    draft = draft_of(u32(seed), has_deadlines)
-    original = draft.result_json()
-    if draft.is_refused() {
-      expect encoded(original, draft.plan_json()) fails BadPlan { .. }
-    } else {
-      expect encoded(original, draft.plan_json()) == encoded(original, draft.plain_plan_json())
-    }
+    check_stream(plan_model.random_draft(u32(seed)).with_stray_rule(u32(seed)))
   }
 }
 

@@ -6,7 +6,7 @@ import ./chunk { Time }
 import ./exact_json
 import ./fragment { Need }
 import ./place { Place }
-import ./pointers { Matches, Pointers }
+import ./pointers { Findings, Matches, Pointers }
 import ./queries { Queries }
 import ./schedule { QueryId, Schedule }
 
@@ -50,7 +50,8 @@ pub fn Plan.child(self, name: Str) -> read Plan {
   @below.get(place.pointer_step(name)) else unplanned
 }
 
-// Fails unless every entry suits a part of `original`, so that a misspelled one isn't ignored.
+// Fails unless every entry suits a part of `original`, so that a misspelled one isn't ignored. But
+// an entry needn't reach a part if it's a star over an empty list that stops it.
 pub fn read(source: [u8], original: json.Node) -> Timing {
   document = parse(source)
   known = queries.read(document.root().get("queries"))
@@ -59,23 +60,32 @@ pub fn read(source: [u8], original: json.Node) -> Timing {
     pointer = member.name
     if pointer == "queries" { continue }
     fields = read_fields(member, known)
-    steps = pointer.split('/').list()
-    if not steps[0].is_empty() { fail BadPlan { pointer, reason: "must begin with a slash" } }
-    if steps.size - 1 > max_result_depth { fail not_found(pointer) }
+    steps = steps_of(pointer)
     if pointer.is_empty() and fields.section is not none {
       fail BadPlan { pointer, reason: "is the whole response, which can't be marked as a section" }
     }
 
-    tree.put(steps[1..], entries.size)
+    tree.put(steps, entries.size)
     entries.push(Written { pointer, fields })
   }
 
-  parts = write_out(original, place.top(), tree.at_top(), known.schedule, edit entries)
-  if entries.first_where(entry => not entry.has_reached) is some(idle) {
-    fail not_found(idle.pointer)
+  var found = Findings(tree)
+  parts = write_out(original, place.top(), tree.at_top(), known.schedule, edit entries, edit found)
+  for entry in entries {
+    if not entry.has_reached and not tree.stops_at_empty_list(steps_of(entry.pointer), found) {
+      fail BadPlan { pointer: entry.pointer, reason: "isn't in the result" }
+    }
   }
 
   Timing { parts, schedule: known.schedule }
+}
+
+// A step that's deeper than any result finds nothing, so those after it can't matter. Leaving them
+// out keeps the tree shallow enough for the stack.
+fn steps_of(pointer: Str) -> List<Str> {
+  steps = pointer.split('/').list()
+  if not steps[0].is_empty() { fail BadPlan { pointer, reason: "must begin with a slash" } }
+  steps[1..].first_items(max_result_depth + 1)
 }
 
 // The parser doesn't say which name is repeated, which is hard to find among many queries.
@@ -191,14 +201,17 @@ spec fn Fields.plain_error(self, timed: Schedule) -> Text? {
 
 spec fn Fields.run(self, timed: Schedule) -> schedule.Run? { timed.runs.get(try @query) }
 
-// Returns the plan for one part and all that's in it, and marks the entries that reach those.
+// Returns the plan for one part and all that's in it, and notes the entries and the steps that
+// reach those.
 fn write_out(
   node: json.Node,
   here: Frozen<Place>,
   matches: Matches,
   timed: Schedule,
   edit entries: List<Written>,
+  edit found: Findings,
 ) -> Plan {
+  found.note(matches, is_empty_list: node.as_list() is some(items) and items.first() is none)
   numbers = matches.numbers()
   for number in numbers { entries[number].has_reached = true }
   var reaching = List<read Written>()
@@ -208,7 +221,7 @@ fn write_out(
 
   each_child(node, matches, (name, child, inner) => {
     if inner.is_empty() { return }
-    inside = write_out(child, place.below(here, name), inner, timed, edit entries)
+    inside = write_out(child, place.below(here, name), inner, timed, edit entries, edit found)
 
     // Nothing inside a failing part is sent, and a star could put a long error on every item there.
     if plan.entry.error is none { plan.below[place.pointer_step(name)] = inside }
@@ -258,8 +271,6 @@ fn unsuited(
     reason: "reaches {json.quote(here.pointer())}, which {reason}",
   }
 }
-
-fn not_found(pointer: Str) -> BadPlan { BadPlan { pointer, reason: "isn't in the result" } }
 
 fn each_child<E>(node: json.Node, matches: Matches, visit: fn(Str, json.Node, Matches) fails E) {
   match node.value() {

@@ -103,13 +103,35 @@ test "0 and false win a merge, and null doesn't" {
 }
 
 test "an entry that reaches no part is refused by its whole pointer" {
-  pointer = each("/*/b", "/*/b/c", "/0/*", "/3/*", "/4/*", "/**", "/*/2", "/9/*")
+  pointer = each("/*/b", "/*/b/c", "/0/*", "/3/*", "/**", "/*/2", "/9/*")
   expect starred(`{"/*/a":{},"` + pointer + `":{}}`) fails BadPlan {
     reason: "isn't in the result",
     ..,
   }
 
   expect starred(`{"/*/b/c":{}}`) fails BadPlan { pointer: "/*/b/c", .. }
+}
+
+test "an entry is accepted if a star over an empty list is the first step to find nothing" {
+  pointer = each("/4/*", "/4/*/a/0/*", "/4/*" + "/a".repeat(100_000))
+  plan = starred(`{"` + pointer + `":{"ready":5,"error":"x","stream":true,"section":"optional"}}`)
+  expect plan.entry == Entry {} and plan.child("4").entry == Entry {}
+}
+
+test "an empty list excuses no other step" {
+  pointer = each("/4/0", "/4/0/*", "/4/", "/*/*/b", "/*/*/*", "/*".repeat(100_000))
+  expect starred(`{"/4/*":{},"` + pointer + `":{}}`) fails BadPlan {
+    reason: "isn't in the result",
+    ..,
+  }
+}
+
+test "an entry behind an empty list still has its fields and its query checked" {
+  expect starred(each(`{"/4/*":{"ready":-1}}`, `{"/4/*":{"redy":1}}`)) fails json.Error { .. }
+  expect starred(`{"/4/*":{"query":"up"}}`) fails BadPlan {
+    pointer: "/4/*",
+    reason: `waits for "up", which isn't a query`,
+  }
 }
 
 test "a merged entry that doesn't suit its part names the pointer that's at fault" {

@@ -78,6 +78,14 @@ fn Draft.random_rule(self, edit rng: random.Rng) -> Rule {
   }
 }
 
+// Adds an entry that goes on past a piece, so that it may well reach nothing.
+pub fn Draft.with_stray_rule(take self, seed: u32) -> Draft {
+  var rng = random.new(seed +% 3_000_000), rule = @random_rule(edit rng)
+  for _ in 0..=rng.below(3) { rule.pointer += ["/*", "/*", "/0", "/x"][rng.below(4)] }
+  if not @rules.any(other => other.pointer == rule.pointer) { @rules.push(rule) }
+  self
+}
+
 fn steps_of(pointer: Str) -> List<Str> { pointer.split('/').list()[1..] }
 
 fn Draft.is_list_above(self, piece: Piece, depth: Size) -> Bool {
@@ -115,8 +123,7 @@ fn Rule.member(self) -> Text {
   "\"{@pointer}\":" + object_of(fields)
 }
 
-fn Draft.reaches(self, rule: Rule, piece: Piece) -> Bool {
-  written = steps_of(rule.pointer)
+fn Draft.reaches(self, written: [Str], piece: Piece) -> Bool {
   own = steps_of(piece.pointer)
   if written.size != own.size { return false }
   for depth, step in written {
@@ -129,7 +136,7 @@ fn Draft.reaches(self, rule: Rule, piece: Piece) -> Bool {
 fn Draft.merged(self, piece: Piece) -> Rule {
   // Where two first differ, an index gives false, and so comes before a star.
   rivals = @rules
-    .filter(rule => @reaches(rule, piece))
+    .filter(rule => @reaches(steps_of(rule.pointer), piece))
     .sorted_by(rule => steps_of(rule.pointer).map(step => step == "*"))
   Rule {
     pointer: piece.pointer,
@@ -200,8 +207,22 @@ fn holdup(awaited: [Fate]) -> Fate {
   failed.sorted_by(other => other.at)[0]
 }
 
+// Whether a step finds nothing anywhere, and the first such isn't a star that met an empty list.
+fn Draft.is_astray(self, rule: Rule) -> Bool {
+  steps = steps_of(rule.pointer)
+  for depth, step in steps {
+    if @page.pieces.any(piece => @reaches(steps[..depth + 1], piece)) { continue }
+    met = @page.pieces.filter(piece => @reaches(steps[..depth], piece))
+    return step != "*"
+      or not met.any(piece => piece.form is :list | :stream and @page.children(piece).is_empty())
+  }
+
+  false
+}
+
 // A star may have put "stream" on something that isn't a list.
 pub fn Draft.is_refused(self) -> Bool {
+  if @rules.any(rule => @is_astray(rule)) { return true }
   @page.pieces.any(piece => @merged(piece).is_streamed == true and piece.form is :object | :leaf(_))
 }
 
