@@ -36,6 +36,11 @@ chain ',"error":"down"' > plan
 expect_exit 4
 [ "$(grep -o skipped out | wc -l)" -eq 99999 ]
 
+chain ',"deadline":0' > plan
+expect_exit 4
+grep -qx 'whole response: replaced at 0 ms: deadline passed' out
+[ "$(grep -o skipped out | wc -l)" -eq 99999 ]
+
 chain ',"after":["q99999"]' > plan
 expect_exit 1
 [ ! -s out ]
@@ -77,3 +82,25 @@ echo "$(repeat '[' 998)$items$(repeat ']' 998)" > result
 echo "{$queries,\"$(repeat '/*' 999)/likes\":{\"query\":\"likes\"}}" > plan
 run explain result plan > out
 [ "$(grep -cxF "  likes 0-60 > $(repeat /0 999)/likes and 299999 more" out)" -eq 2 ]
+
+# A million stars are stopped by an empty list at the greatest depth, and refused if it has an item.
+echo "{\"$(repeat '/*' 1000000)\":{\"ready\":5}}" > plan
+echo '{}' > plain
+echo "$(repeat '[' 1000)$(repeat ']' 1000)" > result
+run encode result plan > stream
+run encode result plain > expected
+cmp expected stream
+echo "$(repeat '[' 1000)1$(repeat ']' 1000)" > result
+expect_exit 1
+[ ! -s out ]
+
+# 100,000 entries behind a star that meets 300,000 empty lists.
+echo "{\"feed\":[$(repeat '[],' 299999)[]]}" > result
+awk 'BEGIN {
+  printf "{\"\":{}"
+  for (i = 0; i < 100000; i++) printf ",\"/feed/*/*/f%d\":{\"ready\":1}", i
+  print "}"
+}' > plan
+run encode result plan > stream
+run encode result plain > expected
+cmp expected stream
