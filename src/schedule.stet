@@ -26,7 +26,12 @@ pub data Run {
 }
 
 // Each query has the run at its own index.
-pub type Schedule { pub readonly queries: List<Query>, pub readonly runs: List<Run> }
+pub type Schedule {
+  pub readonly queries: List<Query>,
+  pub readonly runs: List<Run>,
+  order: ProofOnly<List<QueryId>>,
+}
+  claim is_running_order(@order, @queries)
   claim @runs.size == @queries.size
   claim every query in @queries {
     every other in query.after { other < @runs.size }
@@ -41,6 +46,11 @@ pub type Schedule { pub readonly queries: List<Query>, pub readonly runs: List<R
     if @runs[id].start is some(start) {
       every other in query.after { @runs[other].culprit is none and @runs[other].end <= start }
     }
+  }
+
+  // No query runs past its deadline, or starts after it.
+  claim every id, query in @queries {
+    if query.deadline is some(deadline) { (@runs[id].start else 0) <= @runs[id].end <= deadline }
   }
 
 pub data BadQuery { name: Text, reason: Text }
@@ -66,7 +76,34 @@ pub fn Schedule.new(take queries: List<Query>) -> Schedule {
     proof run_is_added(before, runs, queries, id)
   }
 
-  Schedule { runs: List.filled_by(queries.size, id => runs[id]), queries }
+  listed = List.filled_by(queries.size, id => runs[id])
+  proof listed_runs_follow(runs, listed, queries)
+  Schedule { runs: listed, queries, order: proof_only(order) }
+}
+
+// If every query ends, fails or is skipped by its deadline anyway, the deadlines change nothing.
+pub proof fn met_deadlines_change_nothing(limited: Schedule, free: Schedule) {
+  require differ_only_in_deadlines(limited.queries, free.queries)
+  require meets_deadlines(free.runs, limited.queries)
+  claim limited.runs == free.runs
+  claim every id in 0..free.runs.size { limited.error(id) == free.error(id) }
+
+  runs_agree_so_far(limited, free, free.order.size)
+  prove every id in 0..free.runs.size { limited.runs[id] == free.runs[id] } by {
+    prove free.order.has(id)
+  }
+}
+
+// Whether `free` is `limited` with its deadlines left out.
+pub spec fn differ_only_in_deadlines(limited: [Query], free: [Query]) -> Bool {
+  free.size == limited.size
+    and every id, query in limited { free[id] == Query { ..query, deadline: none } }
+}
+
+pub spec fn meets_deadlines(runs: [Run], queries: [Query]) -> Bool {
+  runs.size == queries.size and every id, query in queries {
+    if query.deadline is some(deadline) { runs[id].end <= deadline }
+  }
 }
 
 // Whether each of these queries waits for one of them, as those in a circle of any length do.

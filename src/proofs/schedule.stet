@@ -71,7 +71,43 @@ proof fn run_is_added(
   }
 }
 
+proof fn listed_runs_follow(runs: Map<QueryId, Run>, listed: [Run], queries: [Query]) {
+  require are_right_so_far(runs, queries), listed.size == queries.size
+  require every id, run in listed { runs.has(id) and run == runs[id] }
+  claim every id, query in queries {
+    (every other in query.after { other < listed.size })
+      and listed[id].follows(query, id, query.after.map(other => listed[other]))
+  } by {
+    prove is_right(runs, queries, id)
+    prove query.after.map(other => listed[other]) == query.after.map(other => runs[other])
+  }
+}
+
 proof fn only_one_run_follows(a: Run, b: Run, query: Query, id: QueryId, awaited: [Run]) {
   require a.follows(query, id, awaited), b.follows(query, id, awaited)
   claim a == b
+}
+
+// The next query in the order waits for the same runs in both, so it has the same run itself.
+proof fn runs_agree_so_far(limited: Schedule, free: Schedule, count: Int) {
+  require differ_only_in_deadlines(limited.queries, free.queries)
+  require meets_deadlines(free.runs, limited.queries), 0 <= count <= free.order.size
+  claim every id in free.order[..count] { limited.runs[id] == free.runs[id] }
+
+  if count > 0 {
+    runs_agree_so_far(limited, free, count - 1)
+    id = free.order[count - 1]
+    query = limited.queries[id]
+    awaited = query.after.map(other => free.runs[other])
+    prove query.after == free.queries[id].after
+    prove query.after.map(other => limited.runs[other]) == awaited
+    met_deadline_keeps_run(free.runs[id], query, id, awaited)
+    only_one_run_follows(limited.runs[id], free.runs[id], query, id, awaited)
+  }
+}
+
+proof fn met_deadline_keeps_run(run: Run, query: Query, id: QueryId, awaited: [Run]) {
+  require run.follows(Query { ..query, deadline: none }, id, awaited)
+  require if query.deadline is some(deadline) { run.end <= deadline }
+  claim run.follows(query, id, awaited)
 }
