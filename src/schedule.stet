@@ -29,7 +29,7 @@ pub data Run {
 pub type Schedule {
   pub readonly queries: List<Query>,
   pub readonly runs: List<Run>,
-  order: ProofOnly<List<QueryId>>,
+  order: ProofOnly<List<QueryId>>,  // Proofs go through the queries in this order.
 }
   claim is_running_order(@order, @queries)
   claim @runs.size == @queries.size
@@ -89,9 +89,6 @@ pub proof fn met_deadlines_change_nothing(limited: Schedule, free: Schedule) {
   claim every id in 0..free.runs.size { limited.error(id) == free.error(id) }
 
   runs_agree_so_far(limited, free, free.order.size)
-  prove every id in 0..free.runs.size { limited.runs[id] == free.runs[id] } by {
-    prove free.order.has(id)
-  }
 }
 
 // Whether `free` is `limited` with its deadlines left out.

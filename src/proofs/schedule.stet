@@ -77,9 +77,6 @@ proof fn listed_runs_follow(runs: Map<QueryId, Run>, listed: [Run], queries: [Qu
   claim every id, query in queries {
     (every other in query.after { other < listed.size })
       and listed[id].follows(query, id, query.after.map(other => listed[other]))
-  } by {
-    prove is_right(runs, queries, id)
-    prove query.after.map(other => listed[other]) == query.after.map(other => runs[other])
   }
 }
 
@@ -99,15 +96,6 @@ proof fn runs_agree_so_far(limited: Schedule, free: Schedule, count: Int) {
     id = free.order[count - 1]
     query = limited.queries[id]
     awaited = query.after.map(other => free.runs[other])
-    prove query.after == free.queries[id].after
-    prove query.after.map(other => limited.runs[other]) == awaited
-    met_deadline_keeps_run(free.runs[id], query, id, awaited)
     only_one_run_follows(limited.runs[id], free.runs[id], query, id, awaited)
   }
-}
-
-proof fn met_deadline_keeps_run(run: Run, query: Query, id: QueryId, awaited: [Run]) {
-  require run.follows(Query { ..query, deadline: none }, id, awaited)
-  require if query.deadline is some(deadline) { run.end <= deadline }
-  claim run.follows(query, id, awaited)
 }
