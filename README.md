@@ -51,7 +51,9 @@ A plan is a JSON object that names parts of the result by JSON Pointer, such as 
 | `"section": "optional"` | The same, and nothing around it waits for it. A failure replaces the nearest such section, or else the whole response |
 
 ### Stars
-On a list, the step `*` means every item, as in `/feed/*/likes`. Items that lack the rest of the pointer are passed over, but an entry that reaches no part at all is refused. On an object, `*` is an ordinary name.
+On a list, the step `*` means every item, as in `/feed/*/likes`. Items that lack the rest of the pointer are passed over. On an object, `*` is an ordinary name.
+
+An entry that reaches no part at all is refused, unless the first step of its pointer that finds nothing anywhere is a `*` that met an empty list. Then it does nothing, though its fields and its query are still checked. So a plan with `/feed/*/likes` also serves an empty feed, while `/feed/*/lieks` is refused once the feed has an item.
 
 Entries that reach the same part are merged field by field. If two give the same field, even as 0 or false, the winner is the one with an index at the first step where their pointers differ. So `/grid/0/*` beats `/grid/*/1`.
 
@@ -77,6 +79,15 @@ The member `queries` says how long each query takes, and what it waits for. This
 - If any in its `after` fails, it's skipped: it fails at the earliest such failure's time, with that message. On a tie, the first in `after` counts.
 - An unknown query, a name twice in one `after` and a circle of queries are refused, even if no part uses them.
 
+### Deadlines
+A query may have a deadline, in whole milliseconds after the request, 0 or more. `null` means none, and a part can't have one.
+
+    "bids": {"after": ["auth"], "takes": 9000, "deadline": 300}
+
+- A query that hasn't ended by its deadline fails at that moment with `deadline passed`, even if its own `error` would have come later. If it's still waiting for another query then, it never starts.
+- One that ends, fails or is skipped at or before its deadline isn't affected.
+- It's a failure like any other, for the parts that the query feeds and the queries that wait for it.
+
 ## Explaining each wait
 `explain` takes the same input as `encode`. It has the sections, times and exit code of the report on that stream, and puts each part after the chain of queries that led to it:
 
@@ -93,6 +104,8 @@ The member `queries` says how long each query takes, and what it waits for. This
       auth 0-40 > bids 40-90 failed > banner skipped > /sidebar/ads/banner
 
 Before each query stands the one in its `after` that ended last (the first listed, on a tie), or, if it was skipped, the one whose failure it took. Under one status, parts with the same query share a line.
+
+A query that its deadline cut short is shown as in `auth 0-40 > bids 40-300 failed > /ads`. One that was still waiting has no start, as in `auth 0-500 > bids failed at 300 > /ads`. Before it stands the query that would have stood there if it had had no deadline.
 
 ## The stream
 Each chunk is one line of JSON, with its time and the placeholder that it's for. Number 0 is the whole response. This is the example's stream:
@@ -111,7 +124,7 @@ Each chunk is one line of JSON, with its time and the placeholder that it's for.
 - Times never go back. A placeholder stands in just one place, and appears there before any chunk for it.
 
 ## Limits
-A result may nest 1,000 levels deep, and a stream 5,000, counting its sections and placeholders. A result, a plan and each chunk have to be under 1 GiB, and `encode` refuses a result that would need a longer chunk. No time, whether given or added up, may pass 9,223,372,036,854,775,807 ms. An object can't repeat a name, and a name can't hold half a surrogate pair. Input is read whole before anything is printed: a 64 MB result with a million slow parts takes about 4 seconds and up to 2 GB for each command. Memory follows the number of parts, so an 8 MB list of four million sections takes about as much. A report gives each section all of its reasons in full, and can be far larger than its stream if many sections share them. `explain` repeats chains in the same way. It takes about as long as `encode` and `report` together: a tenth of a second for a chain of 100,000 queries, and a second for a star over 300,000 items.
+A result may nest 1,000 levels deep, and a stream 5,000, counting its sections and placeholders. A result, a plan and each chunk have to be under 1 GiB, and `encode` refuses a result that would need a longer chunk. No time, whether given or added up, may pass 9,223,372,036,854,775,807 ms, but a `takes` that a deadline cuts short is never too late. An object can't repeat a name, and a name can't hold half a surrogate pair. Input is read whole before anything is printed: a 64 MB result with a million slow parts takes about 4 seconds and up to 2 GB for each command. Memory follows the number of parts, so an 8 MB list of four million sections takes about as much. A report gives each section all of its reasons in full, and can be far larger than its stream if many sections share them. `explain` repeats chains in the same way. It takes about as long as `encode` and `report` together: a tenth of a second for a chain of 100,000 queries, and a second for a star over 300,000 items.
 
 ## What's proved and what's tested
 The proofs begin with a parsed result and plan, or with parsed chunks. They hold for every input on which the code returns, so they don't rule out a crash. Proved:
@@ -137,8 +150,10 @@ The proofs begin with a parsed result and plan, or with parsed chunks. They hold
 
 **Queries** (src/schedule.stet, src/plan.stet)
 - Queries that wait for each other in a circle, however indirectly, are refused, and no query starts before all that it waits for have ended.
-- If the queries are accepted, each one starts, ends, fails or is skipped just as described above, ties included.
-- A query's chain ends with that query, begins at 0 and has no gap. Each query in it starts, or is skipped, just as the one before it ends or fails, and that's the one that's described above.
+- If the queries are accepted, each one starts, ends, fails or is skipped just as described above, ties and deadlines included.
+- No query runs past its deadline, or starts after it.
+- If the queries are accepted with and without their deadlines, and without them each would end, fail or be skipped in time, then the deadlines change no query's times or message.
+- A query's chain ends with that query, begins at 0 and has no gap. Each query in it starts, or is skipped, just as the one before it ends or fails, unless its own deadline came before that, in which case it failed then without starting. The one before it is the one that's described above.
 - Given the entries that reach a part, in the order that they win, each field comes from the first that gives it. The part's plain time and error follow from those fields and its query's outcome.
 
 That a line is short enough to be read back is checked each time that one is written.
@@ -147,6 +162,8 @@ Only tested:
 - Writing a chunk as a line and parsing it again. The round trip is proved for the chunks, and not for the bytes between them.
 - That parsing a result keeps its numbers and strings, and that a plan's pointers and the default for top-level sections reach the right parts.
 - That a plan with queries and stars gives the stream of that plan written out. Reading the queries, finding the entries that reach each part and putting those in order aren't proved, and nor is that a good plan is accepted.
+- That deadlines which are all met leave the whole stream as it was. The proof stops at the queries' outcomes, and at timing each part from those.
+- Which entries that reach no part are accepted, and that they do nothing.
 - That `explain` finds each part's query, which parts share a line, and its text.
 - Splitting a stream into lines, stopping at `--at` or `--chunks`, noticing that it's cut short, telling half a chunk from a malformed one, and the exit codes.
 - That the commands put the proved steps together, as when `assemble` replaces the failed sections before it prints.
@@ -154,4 +171,4 @@ Only tested:
 - That `encode` sends failures that tie in document order, and that a section's reasons are listed once each and in that order.
 - The report's text and bars, the text of the markers for what's missing or has failed, `--pretty`, and the reason that's given for a refusal.
 
-The tests compare 1,000 random pages with one separate model, and 600 random streams that other senders might write with another, at points all along the stream. A third writes out and explains 2,000 random plans with queries and stars. The tests also cut good and damaged chunks at every byte, and run wide and deep inputs, long chains of queries and the longest chunk through the built program.
+The tests compare 1,000 random pages with one separate model, and 600 random streams that other senders might write with another, at points all along the stream. A third writes out and explains 2,000 random plans with queries and stars, with and without deadlines, and judges each again with an entry that may reach nothing. The tests also cut good and damaged chunks at every byte, and run wide and deep inputs, long chains of queries and the longest chunk through the built program.
