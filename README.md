@@ -127,12 +127,12 @@ Each chunk is one line of JSON, with its time and the placeholder that it's for.
 A result may nest 1,000 levels deep, and a stream 5,000, counting its sections and placeholders. A result, a plan and each chunk have to be under 1 GiB, and `encode` refuses a result that would need a longer chunk. No time, whether given or added up, may pass 9,223,372,036,854,775,807 ms, but a `takes` that a deadline cuts short is never too late. An object can't repeat a name, and a name can't hold half a surrogate pair. Input is read whole before anything is printed: a 64 MB result with a million slow parts takes about 4 seconds and up to 2 GB for each command. Memory follows the number of parts, so an 8 MB list of four million sections takes about as much. A report gives each section all of its reasons in full, and can be far larger than its stream if many sections share them. `explain` repeats chains in the same way. It takes about as long as `encode` and `report` together: a tenth of a second for a chain of 100,000 queries, and a second for a star over 300,000 items.
 
 ## What's proved and what's tested
-The proofs begin with a parsed result and plan, or with parsed chunks. They hold for every input on which the code returns, so they don't rule out a crash. Proved:
+The proofs begin once a result, a plan or a chunk has been parsed. They hold for every input, but they don't rule out a crash or a hang. Proved:
 
 **Taking in a stream** (src/assembly.stet, src/response.stet, src/stream.stet)
 - A chunk is accepted exactly when it's in order of time, suits a placeholder that's still open, isn't too deep, and has only new placeholders in it, each once. So nothing is settled twice, and no placeholder contains itself, however indirectly. No chunk changes what arrived before it.
 - If a chunk isn't accepted, the whole stream is refused. So is one with a line that can't be parsed, unless that's taken for half a chunk.
-- Joining puts every accepted chunk in its placeholder's place, with its own time. No failure is lost or invented.
+- Every accepted chunk ends up in its placeholder's place, with its own time. No failure is lost or invented.
 - A response's JSON has each of its parts in its place, with a marker for each that's missing or has failed.
 
 **Failures** (src/failures.stet)
@@ -140,31 +140,33 @@ The proofs begin with a parsed result and plan, or with parsed chunks. They hold
 
 **Sections** (src/timeline.stet, with its terms defined in src/usability.stet)
 - Every section that has arrived is listed, in document order.
-- A section is called usable at just those times when the parts around it, the list items ahead of it and all of its content outside optional sections have arrived, and no failure has replaced it or something around it.
-- The parts that are blamed are just those that it needed, that came last, and that weren't themselves held back until then. A section that had to wait always has one. One that's still waiting names just the parts that it lacks.
+- A section is called usable at just those times when it has arrived with all of its content outside optional sections, and no failure has replaced it or something around it.
+- A section's wait is blamed on the last to arrive of the parts that it needed. A part isn't blamed if it came at the same moment as the part around it, or just as the item ahead of it was added to a streamed list.
+- A section that had to wait always has a part to blame. One that's still waiting names just the parts that it lacks.
 
 **From a result to chunks and back** (src/round_trip.stet, with its terms defined in src/outline.stet)
 - Every chunk that `encode` makes is accepted, even for the deepest result, and together they settle every placeholder.
-- Each part, or its failure, arrives at the first moment when it, the parts around it and the streamed items ahead of those that aren't optional are all ready. Nothing inside a failing part arrives.
+- Each part, or its failure, arrives as soon as it's ready and the part around it has arrived. An item of a streamed list also waits for the items ahead of it, except optional ones. Nothing inside a failing part arrives.
 - With no failures, the assembled JSON is the parsed result's, with the same values and names in the same order.
 
 **Queries** (src/schedule.stet, src/plan.stet)
 - Queries that wait for each other in a circle, however indirectly, are refused, and no query starts before all that it waits for have ended.
-- If the queries are accepted, each one starts, ends, fails or is skipped just as described above, ties and deadlines included.
-- No query runs past its deadline, or starts after it.
-- If the queries are accepted with and without their deadlines, and without them each would end, fail or be skipped in time, then the deadlines change no query's times or message.
-- A query's chain ends with that query, begins at 0 and has no gap. Each query in it starts, or is skipped, just as the one before it ends or fails, unless its own deadline came before that, in which case it failed then without starting. The one before it is the one that's described above.
-- Given the entries that reach a part, in the order that they win, each field comes from the first that gives it. The part's plain time and error follow from those fields and its query's outcome.
+- Each query starts, and ends or fails, at the times given under Queries and Deadlines above.
+- No query runs past its deadline, or starts after it. Its failure may be sent later, since a part still waits for the part around it and the streamed items ahead of it.
+- If every query would meet its deadline anyway, the deadlines change no query's times or message.
+- A query's chain begins at 0, ends with that query and has no gap. Each query in it starts, or is skipped, just as the one before it ends or fails, unless it has already failed at its own deadline. The one before it is chosen as described under Explaining each wait.
+- Once the entries that reach a part have been found and ranked, each field comes from the highest that gives it. The part's time and error then follow from those fields and its query, as the plan's table above says.
 
 That a line is short enough to be read back is checked each time that one is written.
 
 Only tested:
 - Writing a chunk as a line and parsing it again. The round trip is proved for the chunks, and not for the bytes between them.
 - That parsing a result keeps its numbers and strings, and that a plan's pointers and the default for top-level sections reach the right parts.
-- That a plan with queries and stars gives the stream of that plan written out. Reading the queries, finding the entries that reach each part and putting those in order aren't proved, and nor is that a good plan is accepted.
+- That a good plan is accepted. The proofs about times and streams speak only of plans that are.
+- That a plan with queries and stars gives the same stream as one that spells out each part's time and error. Reading the queries and their deadlines isn't proved, and nor is finding and ranking the entries that reach each part.
 - That deadlines which are all met leave the whole stream as it was. The proof stops at the queries' outcomes, and at timing each part from those.
 - Which entries that reach no part are accepted, and that they do nothing.
-- That `explain` finds each part's query, which parts share a line, and its text.
+- What `explain` prints: which query it finds for each part, whether it calls a query `skipped` or `failed at` its deadline, that a chain keeps any 0 ms queries at its start, which parts share a line, and the wording.
 - Splitting a stream into lines, stopping at `--at` or `--chunks`, noticing that it's cut short, telling half a chunk from a malformed one, and the exit codes.
 - That the commands put the proved steps together, as when `assemble` replaces the failed sections before it prints.
 - That the pointer which names a section, or a part that's blamed, is spelled right.
