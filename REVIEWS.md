@@ -16,6 +16,6 @@ None of these breaks a stated rule, but each could hurt a user. The worst is fir
 1. **Should a lost or repeated list addition be noticed?** Pass README.md's example stream through `sed 5d`, and `assemble` prints a feed without "Hiring". With `sed 5p`, it has "Hiring" twice. Both exit with 0 and give no warning. The stream has no count or index of a list's items, so a reader can't tell.
 2. **Should an empty feed hide that its query failed?** With `{"queries":{"posts":{"takes":9000,"deadline":300}},"/feed/*":{"query":"posts"}}`, the result `{"feed":[1]}` is lost at 300 ms, but `{"feed":[]}` is "usable at 0 ms", with exit code 0. The ticket asks for that, but a server can't know that a feed is empty before its query ends. Naming the query on `/feed` itself gives the failure. README.md's example names it only on `/feed/*`. A misspelling such as `/feed/*/lieks` also passes while the feed is empty.
 3. **Which query should `explain` show before one that was still waiting at its deadline?** This adds to the open question in NOTES.md. Let `bids`, with a deadline of 300, wait for `slow`, which takes 5,000 ms, and for `bad`, which fails at 900. The chain is `bad 0-900 failed > bids failed at 300 > /ads`. That reads as if `bad`'s error were the cause, though it came later, and it leaves out `slow`.
-4. **Should README.md warn that a missed deadline can be sent late?** If `/ads` is ready at 5,000 ms and `/ads/bid` has a query with a deadline of 300, `explain` says "replaced at 5000 ms: deadline passed". A failure waits for the part around it, as NOTES.md says, so the stream stays open.
+4. **Should a missed deadline be sent late?** If `/ads` is ready at 5,000 ms and `/ads/bid` has a query with a deadline of 300, `explain` says "replaced at 5000 ms: deadline passed". A failure waits for the part around it, as NOTES.md says, so the stream stays open.
 5. **Should `explain` show a tie between a part and the part around it?** If queries `x` and `y` both take 100 ms, and feed `/a` and `/a/b`, it shows only `x 0-100 > /a`, as NOTES.md says. Someone who then speeds up `x` gains nothing.
 6. **Are these costs acceptable?** `explain` prints 210 MB for a chain of 5,000 queries that each feed a section, since it repeats chains. And if a query with a 1 MB `error` feeds both a list and, by a star, its 300,000 items, `encode` takes 17 seconds to write a 1 MB stream. With a 10 KB error, it takes 0.1.
