@@ -508,3 +508,44 @@ test "one empty list is enough for a star that finds nothing" with scenarios {
     )
   })
 }
+
+fn bad_line(number: Int, reason: Str) -> CommandResult {
+  CommandResult { exit_code: 1, stderr: "deferred: line {number}: {reason}\n" }
+}
+
+test "the example's stream is refused if it loses or repeats a list item" with scenarios {
+  with_tool(() => {
+    write_file("home", home)
+    write_file("plan", home_plan)
+    sent = run_command("encode home plan").stdout
+    hiring = `{"at":240,"id":2,"add":"Hiring"}` + "\n"
+    for command in ["assemble", "report"] {
+      expect run_command(command, input: sent.replace(hiring, ""))
+        == bad_line(6, "its count is 3, but list #2 had 2 additions")
+      expect run_command(command, input: sent.replace(hiring, hiring + hiring))
+        == bad_line(8, "its count is 3, but list #2 had 4 additions")
+    }
+  })
+}
+
+test "each list's count is checked, even after the point, and may be left out" with scenarios {
+  with_tool(() => {
+    lists =
+      `{"at":0,"id":0,"value":{"feed":{"$section":{"$list":1}},"tags":{"$section":{"$list":2}}}}`
+    first = `{"at":10,"id":1,"add":"a"}`
+    rest = [
+      `{"at":20,"id":2,"add":"x"}`,
+      `{"at":20,"id":2,"end":true,"count":1}`,
+      `{"at":30,"id":1,"add":"b"}`,
+      `{"at":30,"id":1,"end":true,"count":2}`,
+    ].join("\n")
+    expect run_command("assemble", input: "{lists}\n{rest}\n")
+      == bad_line(5, "its count is 2, but list #1 had 1 addition")
+    expect run_command("report --at 5", input: "{lists}\n{first}\n{first}\n{rest}\n")
+      == bad_line(7, "its count is 2, but list #1 had 3 additions")
+
+    uncounted = rest.replace(`,"count":1`, "")
+    expect run_command("assemble", input: "{lists}\n{first}\n{uncounted}\n")
+      == printed(`{"feed":["a","b"],"tags":["x"]}`)
+  })
+}
