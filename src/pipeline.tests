@@ -6,7 +6,7 @@ import ./failures
 import ./model { Page, Verdict }
 import ./plan { BadPlan }
 import ./plan_model { Draft }
-import ./stream { Point }
+import ./stream { BadLine, Point }
 import ./timeline
 
 fn encoded(result_json: Str, plan_json: Str) -> Text {
@@ -49,6 +49,27 @@ test "at every moment, the reader sees what the model does" {
     sent = encoded(page.result_json(), page.plan_json())
     for at in 0..=model.last_time {
       expect without_numbers(shown(sent, Point { at })) == page.view(page.pieces[0], at)
+    }
+  }
+}
+
+// Whether the stream is neither refused nor known to be cut short.
+fn passes_for_whole(lines: [Str]) -> Bool {
+  reading = stream.read(lines.join("\n"), Point {}) catch BadLine(_) { return false }
+  reading.unsettled_at_end == 0
+}
+
+test "a stream that has lost a line, or repeats one anywhere, never passes for whole" {
+  for seed in 0..300 {
+    page = model.random_page(u32(seed), has_failures: seed % 2 == 0)
+    sent = encoded(page.result_json(), page.plan_json())
+    lines = sent.lines()
+    expect passes_for_whole(lines)
+    for index, line in lines {
+      expect not passes_for_whole(lines[..index] + lines[index + 1..])
+      for gap in 0..=lines.size {
+        expect not passes_for_whole(lines[..gap] + [line] + lines[gap..])
+      }
     }
   }
 }

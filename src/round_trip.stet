@@ -38,6 +38,24 @@ pub proof fn every_placeholder_is_settled(original: json.Node, timing: Plan, rec
   }
 }
 
+// If the chunk at `index` is lost, or is repeated at any `gap`, a reader that accepts all the rest
+// is left with an open placeholder. So such a stream is refused, or else known to be cut short.
+pub proof fn lost_or_repeated_chunk_is_noticed(
+  original: json.Node,
+  timing: Plan,
+  received: Assembly,
+  index: Int,
+  gap: Int,
+) {
+  spec sent = encoder.encode(original, timing)
+
+  require is_result(original), 0 <= index < sent.size, 0 <= gap <= sent.size
+  require received.history == sent[..index] + sent[index + 1..]
+    or received.history == sent[..gap] + [sent[index]] + sent[gap..]
+
+  claim received.open_count() > 0
+}
+
 // Whether `whole` is what `join` gives once all of the result's chunks have been accepted.
 pub spec fn is_round_trip(
   original: json.Node,
