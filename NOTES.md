@@ -17,6 +17,8 @@ The ticket on deadlines leaves this open. This is the answer that the program gi
 9. Every chain begins at 0 and has no gap: each query in it that ran starts just as the one before it ends.
 10. No query runs past its deadline.
 11. If every deadline is met, the stream is exactly that of the plan without them.
+12. A stream from `encode` that has lost or repeated any one line never gets exit code 0.
+13. A saved stream that was accepted before ends had a `count` still gives the same result and report.
 
 ## Other rules
 - Of several failures in one section, the first to arrive is shown. `encode` sends those that tie in document order.
@@ -28,6 +30,7 @@ The ticket on deadlines leaves this open. This is the answer that the program gi
 - With both `--at` and `--chunks`, the earlier point counts. The chunks after the point are still checked, and a stream that's cut short after it still exits with 3.
 - If the whole response has failed and the stream is also cut short, the exit code is 4.
 - A stream may have blank lines and CR LF. Half a chunk at the very end means that it was cut short, unless everything was already settled, in which case it's refused. So is a last line that no more bytes could make into a JSON object.
+- A `count` is spelled in digits, as `at` and `id` are, so `3.0` is refused. So is `null`, which in a stream doesn't count as left out.
 - A plan is refused if an entry marks the whole response as a section. An entry that loses every field in a merge has still reached its part, and its query still has to exist.
 - That a streamed part is a list, and that its time isn't too late, are judged after its entries are merged.
 - A time that never comes isn't too late, so a skipped query's `takes` isn't added to anything, and nor is the `ready` of a part whose query fails, or of an entry that reaches no part.

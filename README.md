@@ -116,14 +116,17 @@ Each chunk is one line of JSON, with its time and the placeholder that it's for.
     {"at":120,"id":3,"value":["rockets"]}
     {"at":240,"id":2,"add":"Hiring"}
     {"at":240,"id":2,"add":"Roadmap"}
-    {"at":240,"id":2,"end":true}
+    {"at":240,"id":2,"end":true,"count":3}
     {"at":400,"id":4,"error":"timed out"}
 
 - `{"$wait":N}` is settled by a `value` or an `error`. `{"$list":N}` takes any number of `add` chunks, and is settled by an `end` or an `error`.
+- An `end` has the `count` of its list's `add` chunks, even 0. A stream is refused, with the line's number, if a `count` differs from the additions that its list had, isn't a whole number of 0 or more, or is on any other chunk. An `end` with no `count` is read unchecked, so that older streams still open.
 - `{"$section":…}` and `{"$optional":…}` mark sections. A name of your own that begins with `$` is sent with a second `$`.
 - Times never go back. A placeholder stands in just one place, and appears there before any chunk for it.
 
 ## Limits
+A stream from `encode` that has lost or repeated any one line never gets exit code 0. But it has no checksum, so lines that are swapped, altered or taken from another response may pass unnoticed.
+
 A result may nest 1,000 levels deep, and a stream 5,000, counting its sections and placeholders. A result, a plan and each chunk have to be under 1 GiB, and `encode` refuses a result that would need a longer chunk. No time, whether given or added up, may pass 9,223,372,036,854,775,807 ms, but a `takes` that a deadline cuts short is never too late. An object can't repeat a name, and a name can't hold half a surrogate pair. Input is read whole before anything is printed: a 64 MB result with a million slow parts takes about 4 seconds and up to 2 GB for each command. Memory follows the number of parts, so an 8 MB list of four million sections takes about as much. A report gives each section all of its reasons in full, and can be far larger than its stream if many sections share them. `explain` repeats chains in the same way. It takes about as long as `encode` and `report` together: a tenth of a second for a chain of 100,000 queries, and a second for a star over 300,000 items.
 
 ## What's proved and what's tested

@@ -1,7 +1,9 @@
 // Takes in a stream's chunks, and refuses any that breaks the stream's rules.
 part proofs/assembly
 
-import ./chunk { Chunk, Event, Time, chunks_for, is_in_time_order, max_stream_depth, root_id }
+import ./chunk {
+  Chunk, Count, Event, Time, chunks_for, is_in_time_order, max_stream_depth, root_id,
+}
 import ./fragment { Id, Kind }
 
 // `position` is how many chunks came before this one.
@@ -12,7 +14,8 @@ pub data Arrival { position: Size, at: Time, event: Event }
 pub data Slot { kind: Kind, parent: Id?, depth: Size, arrivals: List<Arrival> = [] }
 
 pub fn Slot.is_settled(self) -> Bool {
-  claim result == (@arrivals.last() is some(final) and final.event is :value(_) | :end | :error(_))
+  claim result
+    == (@arrivals.last() is some(final) and final.event is :value(_) | :end(_) | :error(_))
 
   @arrivals.last() is some(last) and last.event.settles()
 }
@@ -33,6 +36,10 @@ pub type Assembly {
   claim every _, slot in @slots {
     every index in 0..slot.arrivals.size - 1 { slot.arrivals[index].event is :add(_) }
   }
+  // A list whose end has a count has just that many items.
+  claim every _, slot in @slots {
+    every index, arrival in slot.arrivals { arrival.event.agrees_with(index) }
+  }
   // A placeholder only contains deeper ones, which is why there can be no circle.
   claim every outer: Id {
     every inner: Id {
@@ -47,6 +54,7 @@ pub type Refusal =
   | unknown(Id)
   | already_settled(Id)
   | wrong_kind(Id, Kind)
+  | wrong_count(Id, count: Count, additions: Size)
   | circular(List<Id>)
   | reused(Id)
   | too_deep
@@ -58,6 +66,8 @@ pub fn Refusal.message(self) -> Text {
     :already_settled(id) => "placeholder #{id} is already settled"
     :wrong_kind(id, :value) => "placeholder #{id} is a $wait, so it takes a value or an error"
     :wrong_kind(id, :list) => "placeholder #{id} is a $list, so it takes add, end or an error"
+    :wrong_count(id, count, additions) =>
+      "its count is {count}, but list #{id} had {additions.with_noun("addition", "additions")}"
     :circular(ids) => "circular reference: " + ids.map(id => "#{id}").join(" -> ")
     :reused(id) => "placeholder #{id} already stands in another place"
     :too_deep => "the response is nested more than {max_stream_depth} levels deep"
@@ -70,13 +80,14 @@ pub fn Assembly.new() -> Assembly {
   Assembly { slots }
 }
 
-// The stream's rules: a chunk comes in order of time, suits a placeholder that's open, isn't too
-// deep, and has only new placeholders in it, each of them once.
+// The stream's rules: a chunk comes in order of time, suits a placeholder that's open, has the
+// right count if any, isn't too deep, and has only new placeholders in it, each of them once.
 pub spec fn Assembly.allows(self, chunk: Chunk) -> Bool {
   chunk.at >= @now
     and @slots.get(chunk.id) is some(slot)
     and not slot.is_settled()
     and chunk.event.suits(slot.kind)
+    and chunk.event.agrees_with(slot.arrivals.size)
     and @has_room_for(chunk.event, slot.depth)
 }
 
@@ -110,6 +121,9 @@ pub fn Assembly.accept(edit self, take chunk: Chunk) {
   target = @slots.get(chunk.id) else fail Refusal.unknown(chunk.id)
   if target.is_settled() { fail Refusal.already_settled(chunk.id) }
   if not takes(target.kind, chunk.event) { fail Refusal.wrong_kind(chunk.id, target.kind) }
+  if chunk.event is :end(some(count)) and count != target.arrivals.size {
+    fail Refusal.wrong_count(chunk.id, count, target.arrivals.size)
+  }
 
   put_all(edit @slots, @new_slots(chunk))
   @history = proof_only(@history + [chunk])
@@ -134,10 +148,10 @@ fn put_all(edit slots: Map<Id, Slot>, added: Map<Id, Slot>) {
 }
 
 table takes(kind: Kind, event: Event) -> Bool {
-  _      | :error(_)       => true
-  :value | :value(_)       => true
-  :list  | :add(_) or :end => true
-  _      | _               => false
+  _      | :error(_)          => true
+  :value | :value(_)          => true
+  :list  | :add(_) or :end(_) => true
+  _      | _                  => false
 }
 
 // Returns an empty slot for each placeholder in the chunk, all of which have to be new.
@@ -165,7 +179,7 @@ fn Assembly.new_slots(self, chunk: Chunk) -> Map<Id, Slot> {
   var slots = Map<Id, Slot>()
   content = match chunk.event {
     :value(carried) | :add(carried) => carried
-    :end | :error(_) => return slots
+    :end(_) | :error(_) => return slots
   }
 
   depth = @slots[chunk.id].depth

@@ -28,6 +28,20 @@ test "nothing follows a list's end or failure" {
   expect assembled(lines) fails Refusal.already_settled(2)
 }
 
+test "a list's count has to be that of its own additions" {
+  additions = each(0..4)
+  count = each(0, 1, 2, 3, Int.max_value())
+  var received = assembled([shell, `{"at":0,"id":1,"value":1}`])
+  for _ in 0..additions { received.accept(chunk.parse(`{"at":0,"id":2,"add":1}`)) }
+
+  end = Chunk { at: 0, id: 2, event: :end(count) }
+  if count == additions {
+    expect received.accept(end) succeeds
+  } else {
+    expect received.accept(end) fails Refusal.wrong_count(2, _, _)
+  }
+}
+
 test "a circular reference is refused, and spelled out" {
   expect assembled([`{"at":0,"id":0,"value":{"$wait":0}}`]) fails Refusal.circular([0, 0])
   expect assembled([shell, `{"at":1,"id":2,"add":{"$list":2}}`]) fails Refusal.circular([2, 2])

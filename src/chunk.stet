@@ -6,10 +6,13 @@ import ./fragment { Fragment, Id, Kind }
 // Milliseconds since the request.
 pub type Time = Int where it >= 0
 
+// How many `add` chunks a list had. An end in an older stream doesn't say.
+pub type Count = Int where it >= 0
+
 pub type Event =
   | value(Fragment)  // settles a placeholder for a value
   | add(Fragment)    // adds an item to a list, and leaves it open
-  | end              // settles a list
+  | end(Count?)      // settles a list
   | error(Text)      // settles either kind
 
 pub data Chunk { at: Time, id: Id, event: Event }
@@ -26,10 +29,15 @@ const max_line_depth = max_stream_depth + 1  // The frame is one more level.
 pub fn parse(line: [u8]) -> Chunk {
   document = exact_json.parse(line, max_line_depth)
   root = document.root()
-  root.deny_unknown_names(["at", "id", "value", "add", "end", "error"])
+  root.deny_unknown_names(["at", "id", "value", "add", "end", "count", "error"])
   at = root.at("at").int(min: 0)
   id = root.at("id").int(min: 0)
-  if root.entries().count() != 3 {
+  has_count = root.get("count") is not none
+  if has_count and root.get("end") is none {
+    fail root.at("count").error("is only allowed on a list's end")
+  }
+
+  if root.entries().count() != if has_count { 4 } else { 3 } {
     fail root.error("a chunk has exactly one of value, add, end and error")
   }
 
@@ -41,7 +49,14 @@ fn read_event(root: json.Node) -> Event {
   if root.get("add") is some(item) { return :add(fragment.read(item)) }
   if root.get("error") is some(message) { return :error(message.text()) }
   if not root.at("end").bool() { fail root.at("end").error("must be true") }
-  :end
+  :end(root.get("count").map(count => read_count(count)))
+}
+
+// The library would say that a count of null "is needed", though it may be left out.
+fn read_count(count: json.Node) -> Count {
+  count.int(min: 0) catch _ {
+    fail count.error("must be a whole number from 0 to {Int.max_value()}")
+  }
 }
 
 const byte_order_mark = "\u{feff}"
@@ -83,7 +98,8 @@ pub fn Chunk.line(self) -> Text {
       out.add(`"add":`)
       item.write(edit out)
     }
-    :end => out.add(`"end":true`)
+    :end(none) => out.add(`"end":true`)
+    :end(some(count)) => out.add("\"end\":true,\"count\":{count}")
     :error(message) => out.add(`"error":` + json.quote(message))
   }
 
@@ -97,14 +113,14 @@ pub fn Event.settles(self) -> Bool { self is not :add(_) }
 pub spec fn Event.has_placeholder(self, id: Id) -> Bool {
   match self {
     :value(content) | :add(content) => content.has_placeholder(id)
-    :end | :error(_) => false
+    :end(_) | :error(_) => false
   }
 }
 
 pub spec fn Event.content(self) -> Fragment? {
   match self {
     :value(content) | :add(content) => content
-    :end | :error(_) => none
+    :end(_) | :error(_) => none
   }
 }
 
@@ -116,6 +132,11 @@ pub spec fn Event.mention_count(self, id: Id) -> Int {
 
 pub spec fn Event.suits(self, kind: Kind) -> Bool {
   if kind is :value { self is :value(_) | :error(_) } else { self is not :value(_) }
+}
+
+// Whether the event may follow this many additions to its placeholder.
+pub spec fn Event.agrees_with(self, additions: Int) -> Bool {
+  if self is :end(some(count)) { count == additions }
 }
 
 pub spec fn chunks_for(chunks: [Chunk], id: Id) -> [Chunk] { chunks.filter(next => next.id == id) }

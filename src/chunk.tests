@@ -4,6 +4,7 @@ test "each kind of chunk is written as it was read" {
     `{"at":0,"id":0,"value":null}`,
     `{"at":80,"id":1,"add":null}`,
     `{"at":80,"id":1,"end":true}`,
+    `{"at":80,"id":1,"end":true,"count":0}`,
     `{"at":9223372036854775807,"id":2,"error":"timed out"}`,
   )
   expect parse(line).line() == "{line}\n"
@@ -33,9 +34,9 @@ fn made_valid(content: Fragment) -> Fragment {
   }
 }
 
-test "any chunk reads back from its one line" (at: Time, id: Id, drawn: Fragment) {
+test "any chunk reads back from its one line" (at: Time, id: Id, drawn: Fragment, count: Count?) {
   content = made_valid(drawn)
-  sent = Chunk { at, id, event: each(Event.value(content), :add(content), :end) }
+  sent = Chunk { at, id, event: each(Event.value(content), :add(content), :end(count)) }
   expect sent.line().count("\n") == 1
   expect parse(sent.line()) == sent
 }
@@ -53,4 +54,18 @@ test "a malformed chunk is refused" {
     `{"at":0,"id":0,"value":12`,
   )
   expect parse(line) fails json.Error { .. }
+}
+
+test "a count is a whole number of 0 or more" {
+  count = each("-1", "1.5", `"1"`, "null", "true", "[]", "9223372036854775808")
+  expect parse(`{"at":0,"id":1,"end":true,"count":` + count + "}") fails json.Error {
+    path: "count",
+    cause: :invalid,
+    ..,
+  }
+}
+
+test "only an end has a count" {
+  rest = each("", `,"value":1`, `,"add":1`, `,"error":"x"`, `,"end":false`, `,"end":true,"add":1`)
+  expect parse(`{"at":0,"id":1,"count":0` + rest + "}") fails json.Error { .. }
 }

@@ -206,13 +206,14 @@ fn Encoder.stream_items(edit self, spot: Spot, items: json.Items, now: Time) -> 
   claim @has_cut_content(old self, spot.part(), result, now)
 
   id = @new_id()
-  var at = now
+  var at = now, count = 0
   spec parts = spot.children(spot.node.depth_left())
   for index, node in items {
     spec own = chunks_for(@since(old self).chunks, id)
 
     invariant is_rest_of_items(_rest, items, index)
       and own.size == index
+      and count == index
       and at == added_by(parts, index, now)
     invariant every sent: List<Chunk> {
       if @since(old self).agrees_from(id + 1, sent) { are_added(parts, own, now, sent) }
@@ -230,6 +231,7 @@ fn Encoder.stream_items(edit self, spot: Spot, items: json.Items, now: Time) -> 
     content = @cut_part(item, at)
     spec inside = @since(before)
     @chunks.insert(position, Chunk { at, id, event: :add(content) })
+    count += 1
     proof chunk_is_served(before.since(old self), :list, now, @chunks[position], inside)
     prove @since(old self) == before.since(old self).then([@chunks[position]], inside)
     prove identical(node, items.nth(index))
@@ -237,10 +239,11 @@ fn Encoder.stream_items(edit self, spot: Spot, items: json.Items, now: Time) -> 
   }
 
   spec done = @since(old self)
-  @chunks.push(Chunk { at, id, event: :end })
-  proof nothing_to_serve(:end, @last_id, at)
-  proof chunk_is_served(done, :list, now, Chunk { at, id, event: :end }, @since(self))
-  prove @since(old self) == done.then([Chunk { at, id, event: :end }], @since(self))
+  @chunks.push(Chunk { at, id, event: :end(count) })
+  spec end = @chunks[@chunks.size - 1]
+  proof nothing_to_serve(end.event, @last_id, at)
+  proof chunk_is_served(done, :list, now, end, @since(self))
+  prove @since(old self) == done.then([end], @since(self))
   :placeholder(:list, id)
 }
 

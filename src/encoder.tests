@@ -19,7 +19,7 @@ test "a list's items are added in their own order" {
     `{"at":0,"id":0,"value":[{"$section":{"$list":1}}]}`,
     `{"at":8,"id":1,"add":"a"}`,
     `{"at":8,"id":1,"add":"b"}`,
-    `{"at":8,"id":1,"end":true}`,
+    `{"at":8,"id":1,"end":true,"count":2}`,
   ]
 }
 
@@ -28,7 +28,7 @@ test "a slow optional item doesn't hold up its list" {
   expect lines(`[["ad","post"]]`, timing)[1..] == [
     `{"at":0,"id":1,"add":{"$optional":{"$wait":2}}}`,
     `{"at":3,"id":1,"add":"post"}`,
-    `{"at":3,"id":1,"end":true}`,
+    `{"at":3,"id":1,"end":true,"count":2}`,
     `{"at":8,"id":2,"value":"ad"}`,
   ]
 }

@@ -207,7 +207,7 @@ test "a star and an index are merged, and then timed from their query" with scen
       `{"at":60,"id":1,"add":{"$optional":{"$wait":2}}}`,
       `{"at":70,"id":3,"error":"no bids"}`,
       `{"at":90,"id":1,"add":"c"}`,
-      `{"at":90,"id":1,"end":true}`,
+      `{"at":90,"id":1,"end":true,"count":3}`,
       `{"at":560,"id":2,"value":"b"}`,
     ]
     expect shown == printed(lines.join("\n"))

@@ -66,7 +66,9 @@ pub spec fn is_content_sent(part: Outline, content: Fragment, now: Time, chunks:
       :placeholder(:list, id) = content else return false
       own = chunks_for(chunks, id)
       own.size == items.size + 1
-        and own[items.size] == Chunk { at: added_by(items, items.size, now), id, event: :end }
+        and own[items.size].at == added_by(items, items.size, now)
+        and own[items.size].event is :end(some(count))
+        and count == items.size
         and every index, item in items {
           is_item_sent(item, own[index], added_by(items, index + 1, now), chunks)
         }

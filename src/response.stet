@@ -64,7 +64,7 @@ fn join_placeholder(received: Assembly, id: Id, here: Frozen<Place>) -> Part {
         item = Source { id, kind: :value, place: place.below(here, "{items.size}") }
         items.push(:arrived(item, at, join_fragment(received, content, item.place)))
       }
-      :end => return :streamed(source, at, items)
+      :end(_) => return :streamed(source, at, items)
       :error(message) => rest = :failed(Failure { source, position: arrival.position, at, message })
     }
   }
@@ -158,7 +158,7 @@ pub spec fn is_joined_slot(received: Assembly, part: Part, id: Id, here: Frozen<
         and 0 <= count <= slot.arrivals.size
         and (every index in 0..count { is_joined_item(received, children[index], source, index) })
         and if ended is some(at) {
-          slot.arrivals[count..] is [last] and last.event is :end and last.at == at
+          slot.arrivals[count..] is [last] and last.event is :end(_) and last.at == at
         } else {
           is_rest(children[count], slot, count, source)
         }
@@ -199,7 +199,7 @@ pub spec fn Part.shows(self, sent: Chunk, position: Int) -> Bool {
       or inner.shows(sent, position)
     :streamed(source, ended, children) => (source.id == sent.id
         and ended == sent.at
-        and sent.event is :end)
+        and sent.event is :end(_))
       or any child in children { child.shows(sent, position) }
   }
 }

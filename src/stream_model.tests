@@ -2,7 +2,8 @@
 // never builds a tree, and calls none of the program's code.
 //
 // Unlike `encode`, this sender numbers its placeholders in any order, fails a list partway or ends
-// it late, settles one placeholder with another, and puts a section straight inside a section.
+// it late, leaves out some lists' counts, settles one placeholder with another, and puts a section
+// straight inside a section.
 import random
 
 // `path` has an index for each step of `pointer`. `sections` are those around the spot, outermost
@@ -62,7 +63,8 @@ fn Script.send(edit self, hole: Hole, at: Int, edit rng: random.Rng) {
   spot = @next_spot(hole)
   (sent, template): (Text, Text) = match verb {
     :value | :add => @grow(Spot { ..spot, behind: spot.behind + [@lines.size] }, edit rng)
-    :end => ("true", "")
+    :end if hole.id % 2 == 0 => ("true", "")
+    :end => ("true,\"count\":{@lines.count(line => line.hole.id == hole.id)}", "")
     :error => ("\"e{@lines.size}\"", "e{@lines.size}")
   }
 

@@ -131,7 +131,7 @@ proof fn content_is_rebuilt(
     } else if content is :placeholder(_, id) {
       own = chunks_for(received.history, id)
       prove received.slots[id].records(received.history, id)
-      prove received.slots[id].arrivals[children.size].event is :end
+      prove received.slots[id].arrivals[children.size].event is :end(_)
       if part is :streamed(source, ended, items) {
         prove ended == added_by(children, children.size, now) and items.size == children.size
         prove every index in 0..children.size {

@@ -22,7 +22,7 @@ proof fn sort_keeps_own_order(sent: [Chunk], made: [Chunk], id: Id) {
 }
 
 spec fn nth(chunks: [Chunk], index: Int) -> Chunk {
-  chunks.get(index) else Chunk { at: 0, id: 0, event: :end }
+  chunks.get(index) else Chunk { at: 0, id: 0, event: :end(none) }
 }
 
 spec fn gather(made: [Chunk], order: [Int]) -> [Chunk] { order.map(i => nth(made, i)) }
