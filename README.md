@@ -133,7 +133,7 @@ A result may nest 1,000 levels deep, and a stream 5,000, counting its sections a
 The proofs begin once a result, a plan or a chunk has been parsed. They hold for every input, but they don't rule out a crash or a hang. Proved:
 
 **Taking in a stream** (src/assembly.stet, src/response.stet, src/stream.stet)
-- A chunk is accepted exactly when it's in order of time, suits a placeholder that's still open, isn't too deep, and has only new placeholders in it, each once. So nothing is settled twice, and no placeholder contains itself, however indirectly. No chunk changes what arrived before it.
+- A chunk is accepted exactly when it's in order of time, suits a placeholder that's still open, has the right `count` if it has one, isn't too deep, and has only new placeholders in it, each once. So nothing is settled twice, and no placeholder contains itself, however indirectly. No chunk changes what arrived before it.
 - If a chunk isn't accepted, the whole stream is refused. So is one with a line that can't be parsed, unless that's taken for half a chunk.
 - Every accepted chunk ends up in its placeholder's place, with its own time. No failure is lost or invented.
 - A response's JSON has each of its parts in its place, with a marker for each that's missing or has failed.
@@ -148,7 +148,8 @@ The proofs begin once a result, a plan or a chunk has been parsed. They hold for
 - A section that had to wait always has a part to blame. One that's still waiting names just the parts that it lacks.
 
 **From a result to chunks and back** (src/round_trip.stet, with its terms defined in src/outline.stet)
-- Every chunk that `encode` makes is accepted, even for the deepest result, and together they settle every placeholder.
+- Every chunk that `encode` makes is accepted, even for the deepest result, and together they settle every placeholder. Each streamed list ends with its number of items.
+- If any one of those chunks is lost, or is repeated anywhere, then a chunk is refused or a placeholder is left unsettled.
 - Each part, or its failure, arrives as soon as it's ready and the part around it has arrived. An item of a streamed list also waits for the items ahead of it, except optional ones. Nothing inside a failing part arrives.
 - With no failures, the assembled JSON is the parsed result's, with the same values and names in the same order.
 
@@ -163,7 +164,7 @@ The proofs begin once a result, a plan or a chunk has been parsed. They hold for
 That a line is short enough to be read back is checked each time that one is written.
 
 Only tested:
-- Writing a chunk as a line and parsing it again. The round trip is proved for the chunks, and not for the bytes between them.
+- Writing a chunk as a line and parsing it again, and refusing a `count` that's malformed or on the wrong chunk. The round trip is proved for the chunks, and not for the bytes between them.
 - That parsing a result keeps its numbers and strings, and that a plan's pointers and the default for top-level sections reach the right parts.
 - That a good plan is accepted. The proofs about times and streams speak only of plans that are.
 - That a plan with queries and stars gives the same stream as one that spells out each part's time and error. Reading the queries and their deadlines isn't proved, and nor is finding and ranking the entries that reach each part.
@@ -176,4 +177,4 @@ Only tested:
 - That `encode` sends failures that tie in document order, and that a section's reasons are listed once each and in that order.
 - The report's text and bars, the text of the markers for what's missing or has failed, `--pretty`, and the reason that's given for a refusal.
 
-The tests compare 1,000 random pages with one separate model, and 600 random streams that other senders might write with another, at points all along the stream. A third writes out and explains 2,000 random plans with queries and stars, with and without deadlines, and judges each again with an entry that may reach nothing. The tests also cut good and damaged chunks at every byte, and run wide and deep inputs, long chains of queries and the longest chunk through the built program.
+The tests compare 1,000 random pages with one separate model, and 600 random streams that other senders might write with another, at points all along the stream. A third writes out and explains 2,000 random plans with queries and stars, with and without deadlines, and judges each again with an entry that may reach nothing. The tests also lose and repeat each line of 300 random streams, cut good and damaged chunks at every byte, and run wide and deep inputs, long chains of queries and the longest chunk through the built program.

@@ -1,10 +1,10 @@
 // What's proved of the whole way from a parsed result, through its chunks, to what's assembled.
 // Writing the chunks as lines and parsing those again is only tested.
-part proofs/acceptance, proofs/rebuilding
+part proofs/acceptance, proofs/counting, proofs/rebuilding
 
 import json
 import ./assembly { Assembly }
-import ./chunk { Chunk, Time, chunks_for, max_stream_depth, mention_count, root_id }
+import ./chunk { Chunk, Event, Time, chunks_for, max_stream_depth, mention_count, root_id }
 import ./encoder { is_result }
 import ./failures
 import ./fragment { Fragment, Id, Kind }
@@ -54,6 +54,15 @@ pub proof fn lost_or_repeated_chunk_is_noticed(
     or received.history == sent[..gap] + [sent[index]] + sent[gap..]
 
   claim received.open_count() > 0
+
+  stream_is_complete(encoder.planned(original, timing), original.depth_left(), sent)
+  if received.history == sent[..index] + sent[index + 1..] {
+    loss_changes_count(received, sent, index)
+  } else {
+    repeat_changes_count(received, sent, index, gap)
+  }
+
+  miscounted_slot_is_open(received, sent, sent[index].id)
 }
 
 // Whether `whole` is what `join` gives once all of the result's chunks have been accepted.

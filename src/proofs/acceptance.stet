@@ -1,8 +1,8 @@
 // Why a reader accepts all that `encode` writes, and is left with nothing open.
 part of round_trip
 
-// Whether the placeholder's chunks suit it, the last of them settles it, and the same goes for the
-// placeholders in them, all within `room` levels.
+// Whether the placeholder's chunks suit it, the last of them settles it and tells how many came
+// before, and the same goes for the placeholders in them, all within `room` levels.
 spec fn is_complete(kind: Kind, id: Id, room: Int, sent: [Chunk]) -> Bool {
   decreases (room, 1)
 
@@ -10,7 +10,17 @@ spec fn is_complete(kind: Kind, id: Id, room: Int, sent: [Chunk]) -> Bool {
   room >= 0 and own.size > 0 and every index, next in own {
     next.event.suits(kind)
       and (next.event is :add(_)) == (index < own.size - 1)
+      and tells_position(next.event, index)
       and if next.event.content() is some(content) { is_resolved(content, room, sent) }
+  }
+}
+
+// Whether an event that settles its placeholder could only have come after `index` others for it.
+spec fn tells_position(event: Event, index: Int) -> Bool {
+  match event {
+    :add(_) => true
+    :end(count) => count is some(additions) and additions == index
+    :value(_) | :error(_) => index == 0
   }
 }
 
@@ -91,9 +101,13 @@ proof fn content_is_resolved(
   }
 }
 
+spec fn are_all_from(history: [Chunk], sent: [Chunk]) -> Bool {
+  every past in history { sent.has(past) }
+}
+
 proof fn slot_is_complete(received: Assembly, sent: [Chunk], id: Id) {
   require is_complete(:value, root_id, max_stream_depth, sent)
-  require received.history.is_prefix_of(sent), received.slots.has(id)
+  require are_all_from(received.history, sent), received.slots.has(id)
 
   spec slot = received.slots[id]
 
@@ -109,8 +123,8 @@ proof fn slot_is_complete(received: Assembly, sent: [Chunk], id: Id) {
       ) is some(index)
       and parent.arrivals[index].event.content() is some(content) {
     slot_is_complete(received, sent, parent_id)
-    prefix_for(received.history, sent, parent_id)
-    prove chunks_for(sent, parent_id)[index].event == parent.arrivals[index].event
+    prove chunks_for(received.history, parent_id)[index].event == parent.arrivals[index].event
+    prove chunks_for(sent, parent_id).has(chunks_for(received.history, parent_id)[index])
     placeholder_is_complete(
       content,
       max_stream_depth - parent.depth,
