@@ -549,3 +549,16 @@ test "each list's count is checked, even after the point, and may be left out" w
       == printed(`{"feed":["a","b"],"tags":["x"]}`)
   })
 }
+
+test "a plan that names a feed's first item serves an empty feed" with scenarios {
+  with_tool(() => {
+    shown = run_on("encode", `{"feed":[]}`, [
+      `"/feed/*":{"section":"optional"}`,
+      `"/feed/0":{"section":"required"}`,
+      `"/feed/0/title":{"ready":30}`,
+    ])
+    expect shown == printed(`{"at":0,"id":0,"value":{"feed":{"$section":[]}}}`)
+    expect run_on("encode", `{"feed":[]}`, [`"/feed/0":{"ready":5}`, `"/feed/1":{"ready":5}`])
+      == refusal(`"/feed/1" isn't in the result`)
+  })
+}
