@@ -147,3 +147,26 @@ test "a merged entry that doesn't suit its part names the pointer that's at faul
     reason: `reaches "/feed/1", which would be ready after 9223372036854775807 ms`,
   }
 }
+
+// Returns a result that has a list of one item for each `*` or `0`, and an object for each name.
+fn result_along(steps: [Str], innermost: Str) -> Text {
+  step = steps.first() else return innermost
+  inner = result_along(steps[1..], innermost)
+  if step is "*" | "0" { "[{inner}]" } else { "\{\"{step}\":{inner}}" }
+}
+
+table Step   | text: Str {
+  every_item | "*"
+  first_item | "0"
+  member     | "a"
+}
+
+test "a plan that serves a list of one item also serves that list empty" (drawn: List<Step>) {
+  steps = drawn.map(step => step.text)
+  source = `{"` + steps.map(step => "/{step}").join("") + `":{"ready":5}}`
+  expect read(source, json.parse(result_along(steps, "1")).root()) succeeds
+  for depth, step in drawn {
+    if step is :member { continue }
+    expect read(source, json.parse(result_along(steps[..depth], "[]")).root()) succeeds
+  }
+}
