@@ -51,4 +51,4 @@ The ticket on deadlines leaves this open. This is the answer that the program gi
 - Past the last chunk, `--at` shows the end of the stream, so a report's bars stop at that chunk's time.
 - One item can't opt out of a star's `query`, `error` or `section`. It can only give another, since a field that's `null` counts as left out.
 - A part doesn't take the query of the part around it. Its `ready` counts from the request, and `explain` gives it no chain, unless an entry that reaches it names a query.
-- An entry that reaches no part is accepted, and does nothing, if the first step of its pointer that finds nothing anywhere is a `*` that met an empty list. So one plan also serves an empty feed. Its fields and its query are still checked, and any other entry that reaches no part is refused.
+- An entry that reaches no part is accepted, and does nothing, if the first step of its pointer that finds nothing anywhere is a `*` or a `0` that met an empty list. So one plan also serves an empty feed. Its fields and its query are still checked, and any other entry that reaches no part is refused.

@@ -53,7 +53,7 @@ A plan is a JSON object that names parts of the result by JSON Pointer, such as 
 ### Stars
 On a list, the step `*` means every item, as in `/feed/*/likes`. Items that lack the rest of the pointer are passed over. On an object, `*` is an ordinary name.
 
-An entry that reaches no part at all is refused, unless the first step of its pointer that finds nothing anywhere is a `*` that met an empty list. Then it does nothing, though its fields and its query are still checked. So a plan with `/feed/*/likes` also serves an empty feed, while `/feed/*/lieks` is refused once the feed has an item.
+An entry that reaches no part at all is refused, unless the first step of its pointer that finds nothing anywhere is a `*` or a `0` that met an empty list. Then it does nothing, though its fields and its query are still checked. So a plan with `/feed/*/likes` or `/feed/0` also serves an empty feed. One with `/feed/1` doesn't, and `/feed/*/lieks` is refused once the feed has an item.
 
 Entries that reach the same part are merged field by field. If two give the same field, even as 0 or false, the winner is the one with an index at the first step where their pointers differ. So `/grid/0/*` beats `/grid/*/1`.
 

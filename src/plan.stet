@@ -51,7 +51,7 @@ pub fn Plan.child(self, name: Str) -> read Plan {
 }
 
 // Fails unless every entry suits a part of `original`, so that a misspelled one isn't ignored. But
-// an entry needn't reach a part if it's a star over an empty list that stops it.
+// an entry needn't reach a part if it's a `*` or `0` on an empty list that stops it.
 pub fn read(source: [u8], original: json.Node) -> Timing {
   document = parse(source)
   known = queries.read(document.root().get("queries"))

@@ -112,14 +112,26 @@ test "an entry that reaches no part is refused by its whole pointer" {
   expect starred(`{"/*/b/c":{}}`) fails BadPlan { pointer: "/*/b/c", .. }
 }
 
-test "an entry is accepted if a star over an empty list is the first step to find nothing" {
-  pointer = each("/4/*", "/4/*/a/0/*", "/4/*" + "/a".repeat(100_000))
+test "an entry is accepted if a star or 0 on an empty list is the first step to find nothing" {
+  pointer = each("/4/*", "/4/0", "/4/0/*", "/4/0/1", "/4/*/a/0/*", "/4/*" + "/a".repeat(100_000))
   plan = starred(`{"` + pointer + `":{"ready":5,"error":"x","stream":true,"section":"optional"}}`)
   expect plan.entry == Entry {} and plan.child("4").entry == Entry {}
 }
 
 test "an empty list excuses no other step" {
-  pointer = each("/4/0", "/4/0/*", "/4/", "/*/*/b", "/*/*/*", "/*".repeat(100_000))
+  pointer = each(
+    "/4/1",
+    "/4/1/*",
+    "/4/00",
+    "/4/-0",
+    "/0/0",
+    "/3/0",
+    "/*/0/b",
+    "/4/",
+    "/*/*/b",
+    "/*/*/*",
+    "/*".repeat(100_000),
+  )
   expect starred(`{"/4/*":{},"` + pointer + `":{}}`) fails BadPlan {
     reason: "isn't in the result",
     ..,
@@ -155,6 +167,10 @@ fn result_along(steps: [Str], innermost: Str) -> Text {
   if step is "*" | "0" { "[{inner}]" } else { "\{\"{step}\":{inner}}" }
 }
 
+fn read_for(source: Str, original: Str) -> Timing {
+  read(source, exact_json.parse(original, max_result_depth).root())
+}
+
 table Step   | text: Str {
   every_item | "*"
   first_item | "0"
@@ -164,9 +180,9 @@ table Step   | text: Str {
 test "a plan that serves a list of one item also serves that list empty" (drawn: List<Step>) {
   steps = drawn.map(step => step.text)
   source = `{"` + steps.map(step => "/{step}").join("") + `":{"ready":5}}`
-  expect read(source, json.parse(result_along(steps, "1")).root()) succeeds
+  expect read_for(source, result_along(steps, "1")) succeeds
   for depth, step in drawn {
     if step is :member { continue }
-    expect read(source, json.parse(result_along(steps[..depth], "[]")).root()) succeeds
+    expect read_for(source, result_along(steps[..depth], "[]")) succeeds
   }
 }

@@ -81,7 +81,7 @@ fn Draft.random_rule(self, edit rng: random.Rng) -> Rule {
 // Adds an entry that goes on past a piece, so that it may well reach nothing.
 pub fn Draft.with_stray_rule(take self, seed: u32) -> Draft {
   var rng = random.new(seed +% 3_000_000), rule = @random_rule(edit rng)
-  for _ in 0..=rng.below(3) { rule.pointer += ["/*", "/*", "/0", "/x"][rng.below(4)] }
+  for _ in 0..=rng.below(3) { rule.pointer += ["/*", "/*", "/0", "/1", "/x"][rng.below(5)] }
   if not @rules.any(other => other.pointer == rule.pointer) { @rules.push(rule) }
   self
 }
@@ -207,13 +207,13 @@ fn holdup(awaited: [Fate]) -> Fate {
   failed.sorted_by(other => other.at)[0]
 }
 
-// Whether a step finds nothing anywhere, and the first such isn't a star that met an empty list.
+// Whether a step finds nothing anywhere, and the first such isn't a * or 0 that met an empty list.
 fn Draft.is_astray(self, rule: Rule) -> Bool {
   steps = steps_of(rule.pointer)
   for depth, step in steps {
     if @page.pieces.any(piece => @reaches(steps[..depth + 1], piece)) { continue }
     met = @page.pieces.filter(piece => @reaches(steps[..depth], piece))
-    return step != "*"
+    return (step != "*" and step != "0")
       or not met.any(piece => piece.form is :list | :stream and @page.children(piece).is_empty())
   }
 

@@ -72,7 +72,7 @@ pub fn Findings.note(edit self, matches: Matches, is_empty_list: Bool) {
   }
 }
 
-// Whether a pointer's first step that found nothing anywhere is a star that met an empty list.
+// Whether a pointer's first step to find nothing anywhere is a `*` or `0` that met an empty list.
 pub fn Pointers.stops_at_empty_list(self, steps: [Str], found: Findings) -> Bool {
   @top.stops_at_empty_list(steps, found)
 }
@@ -81,5 +81,5 @@ fn Branch.stops_at_empty_list(self, steps: [Str], found: Findings) -> Bool {
   step = steps.first() else return false
   next = @below.get(step) else panic("the pointer was put in the tree")
   if found.by_branch[next.id].has_part { return next.stops_at_empty_list(steps[1..], found) }
-  step == "*" and found.by_branch[@id].has_empty_list
+  step is "*" | "0" and found.by_branch[@id].has_empty_list
 }
