@@ -562,3 +562,29 @@ test "a plan that names a feed's first item serves an empty feed" with scenarios
       == refusal(`"/feed/1" isn't in the result`)
   })
 }
+
+test "the slowest query stands before one that was still waiting at its deadline" with scenarios {
+  with_tool(() => {
+    shown = run_on("explain", `{"ads":1,"tips":2,"news":3}`, [
+      `"queries":{"slow":{"takes":5000}`,
+      `"bad":{"takes":900,"error":"down"}`,
+      `"even":{"takes":900}`,
+      `"bids":{"after":["bad","slow"],"takes":1,"deadline":300}`,
+      `"tips":{"after":["even","bad"],"takes":1,"deadline":899}`,
+      `"news":{"after":["slow","bad"],"takes":1,"deadline":900}}`,
+      `"/ads":{"query":"bids","section":"optional"}`,
+      `"/tips":{"query":"tips","section":"optional"}`,
+      `"/news":{"query":"news","section":"optional"}`,
+    ])
+    lines = [
+      "whole response: usable at 0 ms",
+      "/ads (optional): replaced at 300 ms: deadline passed",
+      "  slow 0-5000 > bids failed at 300 > /ads",
+      "/tips (optional): replaced at 899 ms: deadline passed",
+      "  even 0-900 > tips failed at 899 > /tips",
+      "/news (optional): replaced at 900 ms: down",
+      "  bad 0-900 failed > news skipped > /news",
+    ]
+    expect shown == printed(lines.join("\n"))
+  })
+}
