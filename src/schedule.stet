@@ -53,6 +53,19 @@ pub type Schedule {
     if query.deadline is some(deadline) { (@runs[id].start else 0) <= @runs[id].end <= deadline }
   }
 
+  // A chain never hides a slower query, except behind the failure that a skipped query took.
+  claim every id, query in @queries {
+    if @runs[id].previous is some(shown) {
+      query.after.has(shown)
+        and (@runs[id].took_failure_of(@runs[shown])
+          or every other in query.after { @runs[other].end <= @runs[shown].end })
+    }
+  }
+
+pub spec fn Run.took_failure_of(self, other: Run) -> Bool {
+  other.culprit is not none and @culprit == other.culprit and @end == other.end
+}
+
 pub data BadQuery { name: Text, reason: Text }
 
 pub fn Schedule.new(take queries: List<Query>) -> Schedule {
