@@ -1,9 +1,7 @@
 # Notes
 
 ## Open questions
-The ticket on deadlines leaves this open. This is the answer that the program gives today.
-
-- **How should `explain` show a query whose deadline passes while it's still waiting for another?** As `auth 0-500 > bids failed at 300 > /ads`. It has no start, since by rule 7 it never ran. The query that it was waiting for stays in the chain with its real times, so that the chain begins at 0 (rule 9), though those times pass the deadline. The alternative is `bids skipped`, which wouldn't say whose deadline passed.
+None.
 
 ## Rules that must always hold
 1. No placeholder is settled twice, and nothing is added to a list that has ended.
@@ -52,3 +50,4 @@ The ticket on deadlines leaves this open. This is the answer that the program gi
 - One item can't opt out of a star's `query`, `error` or `section`. It can only give another, since a field that's `null` counts as left out.
 - A part doesn't take the query of the part around it. Its `ready` counts from the request, and `explain` gives it no chain, unless an entry that reaches it names a query.
 - An entry that reaches no part is accepted, and does nothing, if the first step of its pointer that finds nothing anywhere is a `*` or a `0` that met an empty list. So one plan also serves an empty feed. Its fields and its query are still checked, and any other entry that reaches no part is refused.
+- A query whose deadline passes while it's still waiting is shown as in `slow 0-5000 > bids failed at 300 > /ads`. It has no start, since by rule 7 it never ran. The query before it keeps its real times, though they pass the deadline, so that the chain begins at 0 (rule 9).

@@ -105,7 +105,7 @@ A query may have a deadline, in whole milliseconds after the request, 0 or more.
 
 Before each query stands the one in its `after` that ended last (the first listed, on a tie), or, if it was skipped, the one whose failure it took. Under one status, parts with the same query share a line.
 
-A query that its deadline cut short is shown as in `auth 0-40 > bids 40-300 failed > /ads`. One that was still waiting has no start, as in `auth 0-500 > bids failed at 300 > /ads`. Before it stands the query that would have stood there if it had had no deadline.
+A query that its deadline cut short is shown as in `auth 0-40 > bids 40-300 failed > /ads`. One that was still waiting has no start, as in `auth 0-500 > bids failed at 300 > /ads`. Before it stands the one in its `after` that ends or fails last (the first listed, on a tie).
 
 ## The stream
 Each chunk is one line of JSON, with its time and the placeholder that it's for. Number 0 is the whole response. This is the example's stream:
@@ -158,7 +158,7 @@ The proofs begin once a result, a plan or a chunk has been parsed. They hold for
 - Each query starts, and ends or fails, at the times given under Queries and Deadlines above.
 - No query runs past its deadline, or starts after it. Its failure may be sent later, since a part still waits for the part around it and the streamed items ahead of it.
 - If every query would meet its deadline anyway, the deadlines change no query's times or message.
-- A query's chain begins at 0, ends with that query and has no gap. Each query in it starts, or is skipped, just as the one before it ends or fails, unless it has already failed at its own deadline. The one before it is chosen as described under Explaining each wait.
+- A query's chain begins at 0, ends with that query and has no gap. Each query in it starts, or is skipped, just as the one before it ends or fails, unless it has already failed at its own deadline. The one before it is chosen as described under Explaining each wait, so it's the last in its `after` to end or fail, unless the query took its failure.
 - Once the entries that reach a part have been found and ranked, each field comes from the highest that gives it. The part's time and error then follow from those fields and its query, as the plan's table above says.
 
 That a line is short enough to be read back is checked each time that one is written.

@@ -200,12 +200,8 @@ fn missed(at: Int, chain: Str) -> Fate {
   Fate { at, error: "deadline passed", chain: "{chain} > " }
 }
 
-// The one that would have ended the wait: the first to fail, or else the last to end.
-fn holdup(awaited: [Fate]) -> Fate {
-  failed = awaited.filter(other => other.error is not none)
-  if failed.is_empty() { return awaited.sorted_by(other => -other.at)[0] }
-  failed.sorted_by(other => other.at)[0]
-}
+// The one that ends or fails last, or the first listed on a tie.
+fn holdup(awaited: [Fate]) -> Fate { awaited.sorted_by(other => -other.at)[0] }
 
 // Whether a step finds nothing anywhere, and the first such isn't a * or 0 that met an empty list.
 fn Draft.is_astray(self, rule: Rule) -> Bool {

@@ -157,17 +157,21 @@ pub spec fn Run.follows(self, query: Query, id: QueryId, awaited: [Run]) -> Bool
   if awaited.is_empty() { return @previous is none and @runs_from(0, query, id) }
   any index, other in awaited {
     @previous == query.after[index]
-      and if other.culprit is none {
-        is_last_to_end(awaited, index) and @runs_from(other.end, query, id)
+      and if has_failure_by(awaited, query.deadline) {
+        is_first_failure(awaited, index) and @start is none and @took_failure_of(other)
       } else {
-        is_first_failure(awaited, index)
-          and @start is none
-          and @ends_as(other.end, other.culprit, query.deadline)
+        is_last_to_end(awaited, index) and @runs_from(other.end, query, id)
       }
   }
 }
 
-// Whether this is the run of a query that's free to start at `start`.
+pub spec fn has_failure_by(runs: [Run], deadline: Time?) -> Bool {
+  any run in runs {
+    run.culprit is not none and if deadline is some(at) { run.end <= at }
+  }
+}
+
+// Whether this is the run of a query whose wait is over at `start`.
 pub spec fn Run.runs_from(self, start: Time, query: Query, id: QueryId) -> Bool {
   own: Culprit? = if query.error is none { none } else { :error_of(id) }
   @ends_as(start + query.takes, own, query.deadline)
@@ -183,10 +187,10 @@ pub spec fn Run.ends_as(self, due: Int, culprit: Culprit?, deadline: Time?) -> B
   }
 }
 
-// Whether all ended well, and the run at `index` did so last, or ties and is listed ahead.
+// Whether the run at `index` ended or failed last, or ties and is listed ahead.
 pub spec fn is_last_to_end(runs: [Run], index: Int) -> Bool {
   last = runs.get(index) else return false
-  (every other in runs { other.culprit is none and other.end <= last.end })
+  (every other in runs { other.end <= last.end })
     and every ahead in 0..index { runs[ahead].end < last.end }
 }
 
@@ -210,13 +214,9 @@ fn run_of(query: Query, id: QueryId, awaited: [Run]) -> Run {
       and any run in awaited { run.end + query.takes > Int.max_value() })
 
   if awaited.find_min_by(run => (run.culprit is none, run.end)) is some(first)
-      and awaited[first].culprit is not none {
-    skipped = Run { ..awaited[first], start: none, previous: query.after[first] }
-    if query.deadline is some(deadline) and deadline < skipped.end {
-      return Run { ..skipped, end: deadline, culprit: :deadline }
-    }
-
-    return skipped
+      and awaited[first].culprit is not none
+      and not (query.deadline is some(deadline) and deadline < awaited[first].end) {
+    return Run { ..awaited[first], start: none, previous: query.after[first] }
   }
 
   last = awaited.find_max_by(run => run.end)
