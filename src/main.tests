@@ -588,3 +588,13 @@ test "the slowest query stands before one that was still waiting at its deadline
     expect shown == printed(lines.join("\n"))
   })
 }
+
+test "a result that repeats a member is refused with its pointer" with scenarios {
+  with_tool(() => {
+    original = `{"feed":[{"id":1},{"title":"a","title":"b"}]}`
+    expect run_on(each("encode", "explain"), original, []) == CommandResult {
+      exit_code: 1,
+      stderr: "deferred: the result: \"/feed/1/title\": is given twice\n",
+    }
+  })
+}
