@@ -127,7 +127,7 @@ Each chunk is one line of JSON, with its time and the placeholder that it's for.
 ## Limits
 A stream from `encode` that has lost or repeated any one line never gets exit code 0. But it has no checksum, so lines that are swapped, altered or taken from another response may pass unnoticed.
 
-A result may nest 1,000 levels deep, and a stream 5,000, counting its sections and placeholders. A result, a plan and each chunk have to be under 1 GiB, and `encode` refuses a result that would need a longer chunk. No time, whether given or added up, may pass 9,223,372,036,854,775,807 ms, but a `takes` that a deadline cuts short is never too late. An object can't repeat a name, and a name can't hold half a surrogate pair. Input is read whole before anything is printed: a 64 MB result with a million slow parts takes about 4 seconds and up to 2 GB for each command. Memory follows the number of parts, so an 8 MB list of four million sections takes about as much. A report gives each section all of its reasons in full, and can be far larger than its stream if many sections share them. `explain` repeats chains in the same way. It takes about as long as `encode` and `report` together: a tenth of a second for a chain of 100,000 queries, and a second for a star over 300,000 items.
+A result may nest 1,000 levels deep, and a stream 5,000, counting its sections and placeholders. A result, a plan and each chunk have to be under 1 GiB, and `encode` refuses a result that would need a longer chunk. No time, whether given or added up, may pass 9,223,372,036,854,775,807 ms, but a `takes` that a deadline cuts short is never too late. An object can't repeat a name, and a result that does is refused with that member's pointer, such as `/feed/1/title`. A name can't hold half a surrogate pair. Input is read whole before anything is printed: a 64 MB result with a million slow parts takes about 4 seconds and up to 2 GB for each command. Memory follows the number of parts, so an 8 MB list of four million sections takes about as much. A report gives each section all of its reasons in full, and can be far larger than its stream if many sections share them. `explain` repeats chains in the same way. It takes about as long as `encode` and `report` together: a tenth of a second for a chain of 100,000 queries, and a second for a star over 300,000 items.
 
 ## What's proved and what's tested
 The proofs begin once a result, a plan or a chunk has been parsed. They hold for every input, but they don't rule out a crash or a hang. Proved:

@@ -84,14 +84,14 @@ fn encode_files(result_file: cli.FileOrDash, plan_file: cli.File) -> (List<Text>
   result_json = io.reader_or_stdin(result_file.path()).read_all()
   plan_json = io.reader(plan_file.path()).read_all()
   original = exact_json.parse(result_json, plan.max_result_depth) catch e {
-    fail refused("the result: {e.public_message()}")
+    fail refused("the result: {exact_json.message(e)}")
   }
 
   timing = plan.read(plan_json, original.root()) catch e {
     fail match e {
       BadPlan(bad) => refused("the plan: {json.quote(bad.pointer)} {bad.reason}")
       BadQuery(bad) => refused("the plan: query {json.quote(bad.name)} {bad.reason}")
-      json.Error(problem) => refused("the plan: {problem.public_message()}")
+      json.Error(problem) => refused("the plan: {exact_json.message(problem)}")
     }
   }
 

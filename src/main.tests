@@ -353,6 +353,8 @@ test "a query or a field that's given twice is refused by name" with scenarios {
       == refusal(`"queries.auth": is given twice`)
     expect run_on("encode", "[1]", [`"/*":{"ready":1,"ready":2}`])
       == refusal(`"/*.ready": is given twice`)
+    expect run_on("encode", "1", [`"queries":{"auth":{"after":[{"a":1,"a":2}]}}`])
+      == refusal(`"queries.auth.after[0].a": is given twice`)
   })
 }
 

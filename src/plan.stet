@@ -53,7 +53,7 @@ pub fn Plan.child(self, name: Str) -> read Plan {
 // Fails unless every entry suits a part of `original`, so that a misspelled one isn't ignored. But
 // an entry needn't reach a part if it's a `*` or `0` on an empty list that stops it.
 pub fn read(source: [u8], original: json.Node) -> Timing {
-  document = parse(source)
+  document = exact_json.parse(source, max_result_depth, naming: :field)
   known = queries.read(document.root().get("queries"))
   var entries = List<Written>(), tree = Pointers()
   for member in document.root().entries() {
@@ -86,28 +86,6 @@ fn steps_of(pointer: Str) -> List<Str> {
   steps = pointer.split('/').list()
   if not steps[0].is_empty() { fail BadPlan { pointer, reason: "must begin with a slash" } }
   steps[1..].first_items(max_result_depth + 1)
-}
-
-// The parser doesn't say which name is repeated, which is hard to find among many queries.
-fn parse(source: [u8]) -> json.Doc {
-  exact_json.parse(source, max_result_depth) catch e {
-    if e.cause is :duplicate_name {
-      options = json.Options { max_depth: max_result_depth, allow_duplicates: true }
-      deny_repeats(json.parse_with(source, options).root())
-    }
-
-    fail e
-  }
-}
-
-fn deny_repeats(node: json.Node) {
-  members = node.as_object() else return
-  var seen = Set<Text>()
-  for member in members {
-    if seen.has(member.name) { fail member.value.error("is given twice") }
-    seen.add(member.name)
-    deny_repeats(member.value)
-  }
 }
 
 fn read_fields(member: json.Member, known: Queries) -> Fields {

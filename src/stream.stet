@@ -2,6 +2,7 @@
 import ./assembly { Assembly }
 import ./chunk { Chunk, Time }
 import ./response { Part }
+import ./exact_json
 
 // The point is after the chunks up to the time `at`, or after the first `chunks` of them. With
 // neither, it's the end of the stream.
@@ -28,7 +29,7 @@ pub fn read(input: [u8], point: Point) -> Reading {
 
     next = chunk.parse(line) catch e {
       if after is none and received.open_count() > 0 and chunk.is_torn(line) { break }
-      fail BadLine { line_number, message: e.public_message() }
+      fail BadLine { line_number, message: exact_json.message(e) }
     }
 
     if snapshot is none and point.time_if_before(next, received) is some(time) {
