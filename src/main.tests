@@ -629,3 +629,25 @@ test "a repeated member's whole pointer is given, wherever it is" (levels: Level
       == bad_line(1, "\"/value{reason}")
   })
 }
+
+test "null queries count as left out, and even an empty list has its count" with scenarios {
+  with_tool(() => {
+    shown = run_on("encode", `{"feed":["a","b","c"],"tags":[]}`, [
+      `"queries":null`,
+      `"/feed":{"stream":true}`,
+      `"/feed/1":{"ready":50,"error":"gone","section":"optional"}`,
+      `"/feed/2":{"ready":20}`,
+      `"/tags":{"stream":true}`,
+    ])
+    lines = [
+      `{"at":0,"id":0,"value":{"feed":{"$section":{"$list":1}},"tags":{"$section":{"$list":3}}}}`,
+      `{"at":0,"id":1,"add":"a"}`,
+      `{"at":0,"id":1,"add":{"$optional":{"$wait":2}}}`,
+      `{"at":0,"id":3,"end":true,"count":0}`,
+      `{"at":20,"id":1,"add":"c"}`,
+      `{"at":20,"id":1,"end":true,"count":3}`,
+      `{"at":50,"id":2,"error":"gone"}`,
+    ]
+    expect shown == printed(lines.join("\n"))
+  })
+}
