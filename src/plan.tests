@@ -186,3 +186,24 @@ test "a plan that serves a list of one item also serves that list empty" (drawn:
     expect read_for(source, result_along(steps[..depth], "[]")) succeeds
   }
 }
+
+test "each field that a plan may leave out may be null, which means the same" {
+  // A field goes in place of the @.
+  for (template, names) in [
+    (`{@"":{"ready":1}}`, "queries"),
+    (`{"/feed":{@"ready":1}}`, "error section stream query"),
+    (`{"/feed":{@"stream":true}}`, "ready"),
+    (`{"":{"query":"a"},"queries":{"a":{@"takes":1}}}`, "after error deadline"),
+  ] {
+    for name in names.words() {
+      expect plan_of(template.replace("@", "\"{name}\":null,"))
+        == plan_of(template.replace("@", ""))
+    }
+  }
+}
+
+test "a null entry, query or name in `after` is refused as wrong, and isn't said to be needed" {
+  source =
+    each(`{"/feed":null}`, `{"queries":{"a":null}}`, `{"queries":{"a":{"takes":1,"after":[null]}}}`)
+  expect plan_of(source) fails json.Error { cause: :invalid, .. }
+}
