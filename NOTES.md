@@ -30,6 +30,7 @@ None.
 - A stream may have blank lines and CR LF. Half a chunk at the very end means that it was cut short, unless everything was already settled, in which case it's refused. So is a last line that no more bytes could make into a JSON object.
 - A `count` is spelled in digits, as `at` and `id` are, so `3.0` is refused. So is `null`, which in a stream doesn't count as left out.
 - Of several repeated members, the first repeat in the text is named. A result's and a chunk's get their whole pointer, which for a chunk is into its line, as in `/value/title`. A plan's is named as a bad field is, as in `queries.auth`. A name with half a surrogate pair is given by its byte, as a syntax error is.
+- A whole entry, a whole query or a name in `after` can't be `null`, as a field can.
 - A plan is refused if an entry marks the whole response as a section. An entry that loses every field in a merge has still reached its part, and its query still has to exist.
 - That a streamed part is a list, and that its time isn't too late, are judged after its entries are merged.
 - A time that never comes isn't too late, so a skipped query's `takes` isn't added to anything, and nor is the `ready` of a part whose query fails, or of an entry that reaches no part.

@@ -74,6 +74,7 @@ The member `queries` says how long each query takes, and what it waits for. This
       "/sidebar/ads/banner": {"query": "banner"}
     }
 
+- `"queries": null` counts as left out.
 - A name is made of ASCII letters, digits, `_` and `-`. Queries come in any order.
 - A query starts when all in its `after` have ended, or at 0 if it has none. It ends `takes` milliseconds later, or fails then if it has an `error`.
 - If any in its `after` fails, it's skipped: it fails at the earliest such failure's time, with that message. On a tie, the first in `after` counts.

@@ -49,14 +49,7 @@ fn read_event(root: json.Node) -> Event {
   if root.get("add") is some(item) { return :add(fragment.read(item)) }
   if root.get("error") is some(message) { return :error(message.text()) }
   if not root.at("end").bool() { fail root.at("end").error("must be true") }
-  :end(root.get("count").map(count => read_count(count)))
-}
-
-// The library would say that a count of null "is needed", though it may be left out.
-fn read_count(count: json.Node) -> Count {
-  count.int(min: 0) catch _ {
-    fail count.error("must be a whole number from 0 to {Int.max_value()}")
-  }
+  :end(root.get("count").map(count => exact_json.not_null(count).int(min: 0)))
 }
 
 const byte_order_mark = "\u{feff}"

@@ -24,6 +24,12 @@ pub fn message(problem: json.Error) -> Text {
   "{json.quote(problem.path)}: {problem.reason}"
 }
 
+// The library would say that a null "is needed", even where it could have been left out.
+pub fn not_null(node: json.Node) -> json.Node {
+  if not node.has_value() { fail node.error("can't be null") }
+  node
+}
+
 // The parser doesn't say which name is repeated, which is hard to find in a long text.
 fn deny_repeats(node: json.Node, here: Frozen<Place>, naming: Naming) {
   if node.as_list() is some(items) {

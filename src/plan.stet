@@ -54,7 +54,7 @@ pub fn Plan.child(self, name: Str) -> read Plan {
 // an entry needn't reach a part if it's a `*` or `0` on an empty list that stops it.
 pub fn read(source: [u8], original: json.Node) -> Timing {
   document = exact_json.parse(source, max_result_depth, naming: :field)
-  known = queries.read(document.root().get("queries"))
+  known = queries.read(document.root().at("queries"))
   var entries = List<Written>(), tree = Pointers()
   for member in document.root().entries() {
     pointer = member.name
@@ -90,7 +90,7 @@ fn steps_of(pointer: Str) -> List<Str> {
 
 fn read_fields(member: json.Member, known: Queries) -> Fields {
   node = member.value
-  node.deny_unknown_names(["ready", "error", "section", "stream", "query"])
+  exact_json.not_null(node).deny_unknown_names(["ready", "error", "section", "stream", "query"])
   section = node.at("section")
   Fields {
     ready: node.at("ready").opt_int(min: 0),

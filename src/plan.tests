@@ -35,7 +35,6 @@ test "a malformed plan is refused" {
   source = each(
     `[]`,
     `{"queries":[]}`,
-    `{"queries":null}`,
     `{"/feed":{"query":5}}`,
     `{"/feed":5}`,
     `{"/feed":null}`,

@@ -1,14 +1,15 @@
 // Reads a plan's member "queries", and the names that refer to its queries.
 import json
+import ./exact_json
 import ./schedule { BadQuery, Query, QueryId, Schedule }
 
 pub type Queries { pub readonly schedule: Schedule, ids: Map<Text, QueryId> }
 
 const name_bytes = ascii_set_where(c => c is 'a'..='z' | 'A'..='Z' | '0'..='9' | '_' | '-')
 
-// `node` is none if the plan has no such member.
-pub fn read(node: json.Node?) -> Queries {
-  members: List<json.Member> = if node is some(all) { all.entries().list() } else { [] }
+// `node` may be missing or null.
+pub fn read(node: json.Node) -> Queries {
+  members: List<json.Member> = if node.has_value() { node.entries().list() } else { [] }
   var ids = Map<Text, QueryId>()
   for id, member in members {
     name = member.name
@@ -27,9 +28,9 @@ pub fn Queries.find(self, name: Str) -> QueryId? { @ids.get(name) }
 fn read_query(member: json.Member, ids: Map<Text, QueryId>) -> Query {
   name = member.name
   node = member.value
-  node.deny_unknown_names(["after", "takes", "error", "deadline"])
+  exact_json.not_null(node).deny_unknown_names(["after", "takes", "error", "deadline"])
   var after = Set<QueryId>()
-  for other in (node.at("after").opt_list(item => item.text()) else []) {
+  for other in (node.at("after").opt_list(item => exact_json.not_null(item).text()) else []) {
     id = ids.get(other)
       else fail BadQuery { name, reason: "waits for {json.quote(other)}, which isn't a query" }
     if after.has(id) {
