@@ -80,3 +80,11 @@ test "no section's text adds much to the lines of another" (drawn: List<Sizes>) 
   text = format((drawn + [short]).map(sizes => sizes.section(letter)), 2)
   expect text.lines().last_items(2).all(line => line.size <= 300)
 }
+
+test "sections that a failure replaces don't each keep a list of what they lacked" {
+  waits = List.filled_by(200, index => "\{\"$wait\":{index + 1}}").join(",")
+  nested = `{"a":{"$section":`.repeat(20) + "[{waits}]" + "}}".repeat(20)
+  received = assembled([`{"at":0,"id":0,"value":` + nested + "}", `{"at":1,"id":1,"error":"down"}`])
+  sections = timeline.sections(response.join(received))
+  expect sections.size == 21 and helpers.parts_kept(sections) == 0
+}
