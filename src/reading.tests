@@ -1,5 +1,6 @@
 // Reads random streams that `encode` wouldn't write, and compares what's shown with the model.
 import ./failures
+import ./helpers
 import ./report
 import ./stream { Point }
 import ./stream_model { Script, random_script }
@@ -31,6 +32,18 @@ test "at every time, the result and the report are the model's" {
     times = script.times()
     for at in 0..=times[times.size - 1] {
       expect_reading(script.text(), Point { at }, script.first(times.count(time => time <= at)), at)
+    }
+  }
+}
+
+test "after every chunk, the sections keep just the parts that the model's report names" {
+  for seed in 0..300 {
+    script = random_script(seed)
+    for count in 0..=script.times().size {
+      known = script.first(count)
+      named = known.report(0).count(row => row.contains("waited for ") or row.contains("needs "))
+      reading = stream.read(known.text(), Point {})
+      expect helpers.parts_kept(timeline.sections(reading.response)) == named
     }
   }
 }
