@@ -47,7 +47,7 @@ None.
 - The assembled JSON doesn't tell its markers from my own data. My own `{"$error":"x","part":"/a"}` prints just as a failed optional section does, also with exit code 0. Escaping such names would break rule 4.
 - A section that was replaced while it waited names only the failure. To see what it was waiting for, use `--at` with an earlier time.
 - A list item's failure waits for the items before it, unless the item is optional. So one that fails at 10 ms, behind one that's ready at 500, is reported at 500.
-- A report repeats a reason for every section that has it. So a 10 KB error that replaces 20,000 sections gives 200 MB, and 4,000 nested sections around 20,000 missing parts take 2 GB, even if they're replaced.
+- A report repeats a reason for every section that has it. So a 10 KB error that replaces 20,000 sections gives 200 MB.
 - Past the last chunk, `--at` shows the end of the stream, so a report's bars stop at that chunk's time.
 - One item can't opt out of a star's `query`, `error` or `section`. It can only give another, since a field that's `null` counts as left out.
 - A part doesn't take the query of the part around it. Its `ready` counts from the request, and `explain` gives it no chain, unless an entry that reaches it names a query.

@@ -128,7 +128,7 @@ Each chunk is one line of JSON, with its time and the placeholder that it's for.
 ## Limits
 A stream from `encode` that has lost or repeated any one line never gets exit code 0. But it has no checksum, so lines that are swapped, altered or taken from another response may pass unnoticed.
 
-A result may nest 1,000 levels deep, and a stream 5,000, counting its sections and placeholders. A result, a plan and each chunk have to be under 1 GiB, and `encode` refuses a result that would need a longer chunk. No time, whether given or added up, may pass 9,223,372,036,854,775,807 ms, but a `takes` that a deadline cuts short is never too late. An object can't repeat a name, and a result that does is refused with that member's pointer, such as `/feed/1/title`. A name can't hold half a surrogate pair. Input is read whole before anything is printed: a 64 MB result with a million slow parts takes about 4 seconds and up to 2 GB for each command. Memory follows the number of parts, so an 8 MB list of four million sections takes about as much. A report gives each section all of its reasons in full, and can be far larger than its stream if many sections share them. `explain` repeats chains in the same way. It takes about as long as `encode` and `report` together: a tenth of a second for a chain of 100,000 queries, and a second for a star over 300,000 items.
+A result may nest 1,000 levels deep, and a stream 5,000, counting its sections and placeholders. A result, a plan and each chunk have to be under 1 GiB, and `encode` refuses a result that would need a longer chunk. No time, whether given or added up, may pass 9,223,372,036,854,775,807 ms, but a `takes` that a deadline cuts short is never too late. An object can't repeat a name, and a result that does is refused with that member's pointer, such as `/feed/1/title`. A name can't hold half a surrogate pair. Input is read whole before anything is printed: a 64 MB result with a million slow parts takes about 4 seconds and up to 2 GB for each command. Memory follows the number of parts, so an 8 MB list of four million sections takes about as much. A report gives each section all of its reasons in full, and can be far larger than its stream if many sections share them. A section keeps no reason that isn't printed, so a failure among 20,000 missing parts inside 2,000 nested sections takes 42 MB to report. `explain` repeats chains in the same way. It takes about as long as `encode` and `report` together: a tenth of a second for a chain of 100,000 queries, and a second for a star over 300,000 items.
 
 ## What's proved and what's tested
 The proofs begin once a result, a plan or a chunk has been parsed. They hold for every input, but they don't rule out a crash or a hang. Proved:
@@ -145,8 +145,8 @@ The proofs begin once a result, a plan or a chunk has been parsed. They hold for
 **Sections** (src/timeline.stet, with its terms defined in src/usability.stet)
 - Every section that has arrived is listed, in document order.
 - A section is called usable at just those times when it has arrived with all of its content outside optional sections, and no failure has replaced it or something around it.
-- A section's wait is blamed on the last to arrive of the parts that it needed. A part isn't blamed if it came at the same moment as the part around it, or just as the item ahead of it was added to a streamed list.
-- A section that had to wait always has a part to blame. One that's still waiting names just the parts that it lacks.
+- Once a section is usable, its wait is blamed on the last to arrive of the parts that it needed. A part isn't blamed if it came at the same moment as the part around it, or just as the item ahead of it was added to a streamed list.
+- A section that became usable after a wait always has a part to blame. One that's still waiting names just the parts that it lacks.
 
 **From a result to chunks and back** (src/round_trip.stet, with its terms defined in src/outline.stet)
 - Every chunk that `encode` makes is accepted, even for the deepest result, and together they settle every placeholder. Each streamed list ends with its number of items.
@@ -176,6 +176,7 @@ Only tested:
 - That the commands put the proved steps together, as when `assemble` replaces the failed sections before it prints.
 - That the pointer which names a section, or a part that's blamed, is spelled right.
 - That `encode` sends failures that tie in document order, and that a section's reasons are listed once each and in that order.
+- That sections keep no more reasons than the report prints. Memory itself is only measured by hand.
 - The report's text and bars, the text of the markers for what's missing or has failed, `--pretty`, and the reason that's given for a refusal.
 
 The tests compare 1,000 random pages with one separate model, and 600 random streams that other senders might write with another, at points all along the stream. A third writes out and explains 2,000 random plans with queries and stars, with and without deadlines, and judges each again with an entry that may reach nothing. The tests also lose and repeat each line of 300 random streams, cut good and damaged chunks at every byte, and run wide and deep inputs, long chains of queries and the longest chunk through the built program.

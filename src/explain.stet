@@ -14,9 +14,9 @@ pub fn write<E>(whole: Part, timing: Timing, add: fn([u8]) fails E) {
   feeds.gather(whole, timing.parts)
   for section in timeline.sections(whole) {
     title = printable(report.title(section))
-    if section.usable_at() is some(at) {
+    if section.status is :usable(at, latest) {
       add("{title}: usable at {at} ms\n")
-      for reason in feeds.reasons(section.wait.latest) { add(reason.line(timing.schedule)) }
+      for reason in feeds.reasons(latest) { add(reason.line(timing.schedule)) }
     }
 
     if section.loss is some(failure) {

@@ -10,5 +10,8 @@ pub fn assembled(lines: [Str]) -> Assembly {
 
 // How many parts the sections hold between them, which is what their memory follows.
 pub fn parts_kept(sections: [Section]) -> Int {
-  sections.sum(section => section.wait.latest.size + section.wait.missing.size)
+  sections.sum(section => match section.status {
+    :usable(_, parts) | :waiting(parts) => parts.size
+    :never_usable => 0
+  })
 }

@@ -75,15 +75,14 @@ test "a stream that has lost a line, or repeats one anywhere, never passes for w
 }
 
 fn verdict(section: timeline.Section) -> Verdict {
-  usable_at = section.usable_at()
   Verdict {
     pointer: section.place.pointer(),
-    usable_at,
+    usable_at: section.usable_at(),
     replaced_at: section.loss?.at,
-    blamed: if usable_at is none {
-      []
+    blamed: if section.status is :usable(_, latest) {
+      latest.map(part => part.place.pointer())
     } else {
-      section.wait.latest.map(part => part.place.pointer())
+      []
     },
   }
 }

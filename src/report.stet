@@ -48,11 +48,10 @@ fn lay_out(take rows: List<List<Text>>) -> Text {
 data Line { status: Text, reason: Text }
 
 fn history(section: Section) -> List<Line> {
-  var lines = List<Line>()
-  if section.usable_at() is some(at) {
-    lines = with_reasons("usable at {at} ms", "waited for", section.wait.latest)
-  } else if section.loss is none {
-    lines = with_reasons("waiting", "needs", section.wait.missing)
+  var lines: List<Line> = match section.status {
+    :usable(at, latest) => with_reasons("usable at {at} ms", "waited for", latest)
+    :waiting(missing) => with_reasons("waiting", "needs", missing)
+    :never_usable => []
   }
 
   if section.loss is some(failure) {

@@ -69,7 +69,7 @@ fn Sizes.section(self, letter: Str) -> Section {
   Section {
     place: place.below(place.top(), letter.repeat(@title)),
     need: :optional,
-    wait: timeline.Wait { until: 1, latest: [source] },
+    status: :usable(1, [source]),
     loss: Failure { source, position: 0, at: 2, message: letter.repeat(@message) },
   }
 }

@@ -14,15 +14,20 @@ import ./usability {
 
 // What a part needs. All of it had arrived by `until`, apart from `missing`, and `latest` is what
 // it was waiting for just before then.
-pub data Wait { until: Time = 0, latest: List<Source> = [], missing: List<Source> = [] }
+data Wait { until: Time = 0, latest: List<Source> = [], missing: List<Source> = [] }
+
+// Each case holds only the parts that explain it, since thousands of nested sections may all need
+// the same parts.
+pub type Status =
+  | usable(at: Time, latest: List<Source>)
+  | waiting(missing: List<Source>)
+  | never_usable  // It was replaced before anyone could use it.
 
 // `loss` is the first failure that replaced this section, or something around it.
-pub data Section { place: Frozen<Place>, need: Need, wait: Wait, loss: Failure? }
+pub data Section { place: Frozen<Place>, need: Need, status: Status, loss: Failure? }
 
-// Returns none if the section is still waiting, or was replaced before anyone could use it.
 pub fn Section.usable_at(self) -> Time? {
-  is_too_late = @loss is some(failure) and failure.at <= @wait.until
-  if @wait.missing.is_empty() and not is_too_late { @wait.until } else { none }
+  if @status is :usable(at, _) { at } else { none }
 }
 
 // Returns the whole response, and then each section that's known so far, in document order.
@@ -94,6 +99,18 @@ fn Context.after(self, source: Source, at: Time) -> Context {
 
 fn Context.wait_for(self, source: Source, at: Time) -> Wait {
   if at > @earliest { Wait { until: at, latest: [source] } } else { Wait {} }
+}
+
+// Returns the status of a section here, whose content has this wait.
+fn Context.status(self, inside: Wait) -> Status {
+  if not inside.missing.is_empty() {
+    return if @loss is none { :waiting(inside.missing) } else { :never_usable }
+  }
+
+  at = max(@earliest, inside.until)
+  if @loss is some(failure) and failure.at <= at { return :never_usable }
+  if at == @earliest and @cause is some(cause) { return :usable(at, [cause]) }
+  :usable(at, inside.latest)
 }
 
 fn Wait.include(edit self, take other: Wait) {
@@ -174,9 +191,11 @@ fn survey_section(
   claim is_blame_for(result, content, context.earliest)
   claim every source: Source { result.missing.has(source) == lacks(content, source) }
 
-  // The section's wait ends no sooner and no later than it's in place with all that it needs.
+  // Until it's replaced, the section is usable just when it's in place with all that it needs.
   claim found.get((old found).size) is some(section) and every time: Time {
-    section.wait.is_over_by(time) == (context.earliest <= time and has_all_by(content, time))
+    (context.loss is some(loss) and loss.at <= time)
+      or (section.status is :usable(at, _) and at <= time)
+        == (context.earliest <= time and has_all_by(content, time))
   }
 
   spec site = Site { place: here, need, content, around: context.around }
@@ -184,10 +203,9 @@ fn survey_section(
 
   position = found.size
   inside = survey(content, context, edit found)
-  var wait = Wait { until: context.earliest }
-  if context.cause is some(cause) { wait.latest.push(cause) }
-  wait.include(inside)
-  found.insert(position, Section { place: here, need, wait, loss: context.loss })
+  status = context.status(inside)
+  prove context.around.is_in_place_by(context.earliest)
+  found.insert(position, Section { place: here, need, status, loss: context.loss })
   inside
 }
 
@@ -200,12 +218,25 @@ pub spec fn Section.describes(self, site: Site) -> Bool {
   @place == site.place
     and @need == site.need
     and is_first_loss(@loss, site.around)
-    and (every time: Time { @wait.is_over_by(time) == site.is_complete_by(time) })
-    and @wait.latest.is_empty() == (@wait.until == 0)
-    and every source: Source {
-      @wait.missing.has(source) == lacks(site.content, source)
-        and @wait.latest.has(source) == site.is_held_up_by(source, @wait.until)
+    and @has_status_of(site)
+}
+
+pub spec fn Section.has_status_of(self, site: Site) -> Bool {
+  match @status {
+    :usable(at, latest) => (every time: Time { (at <= time) == site.is_complete_by(time) })
+      and not (@loss is some(loss) and loss.at <= at)
+      and latest.is_empty() == (at == 0)
+      and every source: Source {
+        not lacks(site.content, source) and latest.has(source) == site.is_held_up_by(source, at)
+      }
+    :waiting(missing) => @loss is none
+      and (every time: Time { not site.is_complete_by(time) })
+      and not missing.is_empty()
+      and every source: Source { missing.has(source) == lacks(site.content, source) }
+    :never_usable => @loss is some(loss) and every time: Time {
+      if site.is_complete_by(time) { loss.at <= time }
     }
+  }
 }
 
 spec fn is_first_loss(loss: Failure?, around: Surroundings) -> Bool {

@@ -81,3 +81,14 @@ expect_pointers() {
 
 expect_pointers assemble 40
 expect_pointers report 80
+
+# 2,000 nested sections around 20,000 parts, of which one fails and the rest never come.
+parts=$(awk 'BEGIN { for (i = 1; i <= 20000; i++) printf "{\"$wait\":%d},", i }')
+{
+  echo "{\"at\":0,\"id\":0,\"value\":$(repeat '{"a":{"$section":' 2000)[${parts}0]$(repeat '}}' 2000)}"
+  echo '{"at":1,"id":1,"error":"down"}'
+} > nested
+code=0
+timeout 20 "$PROGRAM" report nested > report 2> err || code=$?
+[ "$code" = 4 ]
+[ "$(grep -c 'replaced at 1 ms' report)" = 2001 ]
