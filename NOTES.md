@@ -53,3 +53,10 @@ None.
 - A part doesn't take the query of the part around it. Its `ready` counts from the request, and `explain` gives it no chain, unless an entry that reaches it names a query.
 - An entry that reaches no part is accepted, and does nothing, if the first step of its pointer that finds nothing anywhere is a `*` or a `0` that met an empty list. So one plan also serves an empty feed. Its fields and its query are still checked, and any other entry that reaches no part is refused.
 - A query whose deadline passes while it's still waiting is shown as in `slow 0-5000 > bids failed at 300 > /ads`. It has no start, since by rule 7 it never ran. The query before it keeps its real times, though they pass the deadline, so that the chain begins at 0 (rule 9).
+- A query that's named only on a feed's items doesn't time the feed itself. So an empty feed is usable at once, even if that query fails, and so is a feed whose items are all optional. A misspelling behind a `*` or `0` passes while the feed is empty.
+- A missed deadline is sent no sooner than the part around it, like any failure, so it may be reported long after the deadline.
+- If a part ties with the part around it, `explain` shows only the outer one's chain.
+- `explain` repeats chains, so 5,000 queries in a chain that each feed a section give 210 MB. A 1 MB `error` on a list and its 300,000 items may take `encode` 17 seconds.
+- Lines that are swapped, or spliced from two responses of the same shape, may assemble with exit code 0.
+- A bar has no `=` if its section was usable only between two cells. The words beside it still say so.
+- A bad field's pointer is cut after 100 characters in a refusal.

@@ -80,6 +80,8 @@ The member `queries` says how long each query takes, and what it waits for. This
 - If any in its `after` fails, it's skipped: it fails at the earliest such failure's time, with that message. On a tie, the first in `after` counts.
 - An unknown query, a name twice in one `after` and a circle of queries are refused, even if no part uses them.
 
+Name a feed's query on `/feed` itself too, as in `"/feed": {"query": "posts"}`, and not just on `/feed/*` as above. A server can't know how many items there are until that query ends, but a star only times the items. Without it, a feed that's empty, or whose items are all optional, is "usable at 0 ms", and an empty one hides that its query failed.
+
 ### Deadlines
 A query may have a deadline, in whole milliseconds after the request, 0 or more. `null` means none, and a part can't have one.
 

@@ -1,5 +1,7 @@
 # Reviews
 
+The owner has answered all eleven questions below. Numbers 1, 3 and 8 are mended, and so is 11, apart from its shortened pointer. That and the rest stand, as NOTES.md records under "Settled by the owner".
+
 ## 2027-01-08, at 500b2b8
 **No bug was found.**
 
