@@ -123,7 +123,6 @@ proof fn slot_is_complete(received: Assembly, sent: [Chunk], id: Id) {
       ) is some(index)
       and parent.arrivals[index].event.content() is some(content) {
     slot_is_complete(received, sent, parent_id)
-    prove chunks_for(received.history, parent_id)[index].event == parent.arrivals[index].event
     prove chunks_for(sent, parent_id).has(chunks_for(received.history, parent_id)[index])
     placeholder_is_complete(
       content,

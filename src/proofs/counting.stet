@@ -28,10 +28,6 @@ proof fn repeat_changes_count(received: Assembly, sent: [Chunk], index: Int, gap
   require 0 <= index < sent.size, 0 <= gap <= sent.size
   require received.history == sent[..gap] + [sent[index]] + sent[gap..]
   claim is_miscounted(received, sent, sent[index].id)
-
-  prove received.history[gap] == sent[index]
-
-  prefix_for(sent[..gap], sent, sent[index].id)
 }
 
 proof fn miscounted_slot_is_open(received: Assembly, sent: [Chunk], id: Id) {
