@@ -80,7 +80,7 @@ The member `queries` says how long each query takes, and what it waits for. This
 - If any in its `after` fails, it's skipped: it fails at the earliest such failure's time, with that message. On a tie, the first in `after` counts.
 - An unknown query, a name twice in one `after` and a circle of queries are refused, even if no part uses them.
 
-Name a feed's query on `/feed` itself too, as in `"/feed": {"query": "posts"}`, and not just on `/feed/*` as above. A server can't know how many items there are until that query ends, but a star only times the items. Without it, a feed that's empty, or whose items are all optional, is "usable at 0 ms", and an empty one hides that its query failed.
+Name a feed's query on `/feed` itself too, as in `"/feed": {"query": "posts"}`, and not just on `/feed/*` as above. A server can't know how many items there are until that query ends, but a star only times the items. With the star alone, a feed that's empty, or whose items are all optional, is "usable at 0 ms", and an empty one hides that its query failed.
 
 ### Deadlines
 A query may have a deadline, in whole milliseconds after the request, 0 or more. `null` means none, and a part can't have one.
@@ -161,7 +161,7 @@ The proofs begin once a result, a plan or a chunk has been parsed. They hold for
 - Each query starts, and ends or fails, at the times given under Queries and Deadlines above.
 - No query runs past its deadline, or starts after it. Its failure may be sent later, since a part still waits for the part around it and the streamed items ahead of it.
 - If every query would meet its deadline anyway, the deadlines change no query's times or message.
-- A query's chain begins at 0, ends with that query and has no gap. Each query in it starts, or is skipped, just as the one before it ends or fails, unless it has already failed at its own deadline. The one before it is chosen as described under Explaining each wait, so it's the last in its `after` to end or fail, unless the query took its failure.
+- A query's chain begins at 0, ends with that query and has no gap. Each query in it starts, or is skipped, just as the one before it ends or fails, unless it has already failed at its own deadline. The one before it is chosen as described under Explaining each wait, so no slower query is hidden, except behind the failure that a skipped query took.
 - Once the entries that reach a part have been found and ranked, each field comes from the highest that gives it. The part's time and error then follow from those fields and its query, as the plan's table above says.
 
 That a line is short enough to be read back is checked each time that one is written.
