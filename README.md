@@ -108,7 +108,7 @@ A query may have a deadline, in whole milliseconds after the request, 0 or more.
 
 Before each query stands the one in its `after` that ended last (the first listed, on a tie), or, if it was skipped, the one whose failure it took. Under one status, parts with the same query share a line.
 
-A query that its deadline cut short is shown as in `auth 0-40 > bids 40-300 failed > /ads`. One that was still waiting has no start, as in `auth 0-500 > bids failed at 300 > /ads`. Before it stands the one in its `after` that ends or fails last (the first listed, on a tie).
+A query that its deadline cut short is shown as in `auth 0-40 > bids 40-300 failed > /ads`. One that was still waiting has no start, as in `auth 0-500 > bids failed at 300 > /ads`. Before it stands the one in its `after` that ends or fails last (the first listed, on a tie), with its real times, though they pass the deadline.
 
 ## The stream
 Each chunk is one line of JSON, with its time and the placeholder that it's for. Number 0 is the whole response. This is the example's stream:
@@ -125,12 +125,12 @@ Each chunk is one line of JSON, with its time and the placeholder that it's for.
 - `{"$wait":N}` is settled by a `value` or an `error`. `{"$list":N}` takes any number of `add` chunks, and is settled by an `end` or an `error`.
 - An `end` has the `count` of its list's `add` chunks, even 0. A stream is refused, with the line's number, if a `count` differs from the additions that its list had, isn't a whole number of 0 or more, or is on any other chunk. An `end` with no `count` is read unchecked, so that older streams still open.
 - `{"$section":…}` and `{"$optional":…}` mark sections. A name of your own that begins with `$` is sent with a second `$`.
-- Times never go back. A placeholder stands in just one place, and appears there before any chunk for it.
+- Times never go back. A placeholder stands in just one place, even if one query feeds several, and appears there before any chunk for it.
 
 ## Limits
 A stream from `encode` that has lost or repeated any one line never gets exit code 0. But it has no checksum, so lines that are swapped, altered or taken from another response may pass unnoticed.
 
-A result may nest 1,000 levels deep, and a stream 5,000, counting its sections and placeholders. A result, a plan and each chunk have to be under 1 GiB, and `encode` refuses a result that would need a longer chunk. No time, whether given or added up, may pass 9,223,372,036,854,775,807 ms, but a `takes` that a deadline cuts short is never too late. An object can't repeat a name, and a result that does is refused with that member's pointer, such as `/feed/1/title`. A name can't hold half a surrogate pair. Input is read whole before anything is printed: a 64 MB result with a million slow parts takes about 4 seconds and up to 2 GB for each command. Memory follows the number of parts, so an 8 MB list of four million sections takes about as much. A report gives each section all of its reasons in full, and can be far larger than its stream if many sections share them. A section keeps no reason that isn't printed, so a failure among 20,000 missing parts inside 2,000 nested sections takes 42 MB to report. `explain` repeats chains in the same way. It takes about as long as `encode` and `report` together: a tenth of a second for a chain of 100,000 queries, and a second for a star over 300,000 items.
+A result may nest 1,000 levels deep, and a stream 5,000, counting its sections and placeholders. A result, a plan and each chunk have to be under 1 GiB, and `encode` refuses a result that would need a longer chunk. No time, whether given or added up, may pass 9,223,372,036,854,775,807 ms, but a `takes` that a deadline cuts short is never too late. An object can't repeat a name, and a result that does is refused with that member's pointer, such as `/feed/1/title`. A name can't hold half a surrogate pair. Input is read whole before anything is printed, and `encode` doesn't pause between chunks: a 64 MB result with a million slow parts takes about 4 seconds and up to 2 GB for each command. Memory follows the number of parts, so an 8 MB list of four million sections takes about as much. A report gives each section all of its reasons in full, and can be far larger than its stream if many sections share them. A section keeps no reason that isn't printed, so a failure among 20,000 missing parts inside 2,000 nested sections takes 42 MB to report. `explain` repeats chains in the same way. It takes about as long as `encode` and `report` together: a tenth of a second for a chain of 100,000 queries, and a second for a star over 300,000 items.
 
 ## What's proved and what's tested
 The proofs begin once a result, a plan or a chunk has been parsed. They hold for every input, but they don't rule out a crash or a hang. Proved:
