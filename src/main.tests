@@ -1,5 +1,6 @@
 // These tests run the real main on a simulated machine.
 import server/scenarios { CommandResult, run_command, write_file }
+import ./plan { max_result_depth }
 import ./stream_model
 
 const shell = `{"at":0,"id":0,"value":{"user":{"$wait":1},"ads":{"$optional":{"$wait":2}}}}` + "\n"
@@ -146,9 +147,9 @@ test "explain traces the example page's waits" with scenarios {
 }
 
 // Runs encode or explain.
-fn run_on(command: Str, original: Str, members: [Str]) -> CommandResult {
+fn run_on(command: Str, original: Str, plan: Str) -> CommandResult {
   write_file("result", original)
-  write_file("plan", "\{" + members.join(",") + "}")
+  write_file("plan", plan)
   run_command("{command} result plan")
 }
 
@@ -160,18 +161,23 @@ test "each part comes after its chain of queries" with scenarios {
   with_tool(() => {
     original = `{"header":{"user":"Ada"},"feed":[{"likes":1},{"likes":2},{"ad":true},{"likes":3}],`
       + `"ads":{"banner":"Anvils"},"footer":"Acme"}`
-    shown = run_on("explain", original, [
-      `"queries":{"likes":{"after":["posts"],"takes":60}`,
-      `"auth":{"takes":40}`,
-      `"posts":{"after":["auth"],"takes":200}`,
-      `"bids":{"after":["auth"],"takes":50,"error":"timed out"}`,
-      `"banner":{"after":["posts","bids"],"takes":10}}`,
-      `"/header/user":{"query":"auth"}`,
-      `"/feed":{"query":"posts"}`,
-      `"/feed/*/likes":{"query":"likes"}`,
-      `"/ads":{"section":"optional"}`,
-      `"/ads/banner":{"query":"banner"}`,
-    ])
+    plan = `
+      {
+        "queries": {
+          "likes": {"after": ["posts"], "takes": 60},
+          "auth": {"takes": 40},
+          "posts": {"after": ["auth"], "takes": 200},
+          "bids": {"after": ["auth"], "takes": 50, "error": "timed out"},
+          "banner": {"after": ["posts", "bids"], "takes": 10}
+        },
+        "/header/user": {"query": "auth"},
+        "/feed": {"query": "posts"},
+        "/feed/*/likes": {"query": "likes"},
+        "/ads": {"section": "optional"},
+        "/ads/banner": {"query": "banner"}
+      }
+      `
+    shown = run_on("explain", original, plan)
     lines = [
       "whole response: usable at 300 ms",
       "  auth 0-40 > posts 40-240 > likes 240-300 > /feed/0/likes and 2 more",
@@ -190,17 +196,22 @@ test "each part comes after its chain of queries" with scenarios {
 test "a star and an index are merged, and then timed from their query" with scenarios {
   with_tool(() => {
     original = `{"feed":["a","b","c"],"ads":{"banner":1}}`
-    shown = run_on("encode", original, [
-      `"/feed/0":{"ready":0}`,
-      `"/feed":{"stream":true}`,
-      `"/feed/*":{"query":"posts","ready":30}`,
-      `"/feed/1":{"ready":500,"section":"optional"}`,
-      `"/ads":{"section":"optional"}`,
-      `"/ads/banner":{"query":"bids","ready":100,"error":"own"}`,
-      `"queries":{"auth":{"takes":40}`,
-      `"posts":{"after":["auth"],"takes":20}`,
-      `"bids":{"takes":70,"error":"no bids"}}`,
-    ])
+    plan = `
+      {
+        "/feed/0": {"ready": 0},
+        "/feed": {"stream": true},
+        "/feed/*": {"query": "posts", "ready": 30},
+        "/feed/1": {"ready": 500, "section": "optional"},
+        "/ads": {"section": "optional"},
+        "/ads/banner": {"query": "bids", "ready": 100, "error": "own"},
+        "queries": {
+          "auth": {"takes": 40},
+          "posts": {"after": ["auth"], "takes": 20},
+          "bids": {"takes": 70, "error": "no bids"}
+        }
+      }
+      `
+    shown = run_on("encode", original, plan)
     lines = [
       `{"at":0,"id":0,"value":{"feed":{"$section":{"$list":1}},"ads":{"$optional":{"banner":{"$wait":3}}}}}`,
       `{"at":60,"id":1,"add":"a"}`,
@@ -217,12 +228,15 @@ test "a star and an index are merged, and then timed from their query" with scen
 test "the first step that differs decides a merge" with scenarios {
   with_tool(() => {
     original = `{"grid":[[1,2],[3,4]],"accept":{"*":5,"en":6}}`
-    shown = run_on("encode", original, [
-      `"/grid/0/*":{"ready":20}`,
-      `"/grid/*/1":{"ready":30}`,
-      `"/grid/*/*":{"ready":10}`,
-      `"/accept/*":{"ready":40}`,
-    ])
+    plan = `
+      {
+        "/grid/0/*": {"ready": 20},
+        "/grid/*/1": {"ready": 30},
+        "/grid/*/*": {"ready": 10},
+        "/accept/*": {"ready": 40}
+      }
+      `
+    shown = run_on("encode", original, plan)
     lines = [
       `{"at":0,"id":0,"value":{"grid":{"$section":[[{"$wait":1},{"$wait":2}],[{"$wait":3},{"$wait":4}]]},"accept":{"$section":{"*":{"$wait":5},"en":6}}}}`,
       `{"at":10,"id":3,"value":3}`,
@@ -238,17 +252,22 @@ test "the first step that differs decides a merge" with scenarios {
 test "parts with the same query share a line, and one with none has no chain" with scenarios {
   with_tool(() => {
     original = `{"page":{"a":1,"b":2,"c":3,"d":4,"e":5}}`
-    shown = run_on("explain", original, [
-      `"queries":{"x":{"takes":30}`,
-      `"y":{"takes":30}`,
-      `"quick":{"takes":5}`,
-      `"join":{"after":["quick","y","x"],"takes":20}}`,
-      `"/page/a":{"query":"join"}`,
-      `"/page/b":{"ready":50}`,
-      `"/page/c":{"query":"x","ready":20}`,
-      `"/page/d":{"query":"join"}`,
-      `"/page/e":{"query":"y"}`,
-    ])
+    plan = `
+      {
+        "queries": {
+          "x": {"takes": 30},
+          "y": {"takes": 30},
+          "quick": {"takes": 5},
+          "join": {"after": ["quick", "y", "x"], "takes": 20}
+        },
+        "/page/a": {"query": "join"},
+        "/page/b": {"ready": 50},
+        "/page/c": {"query": "x", "ready": 20},
+        "/page/d": {"query": "join"},
+        "/page/e": {"query": "y"}
+      }
+      `
+    shown = run_on("explain", original, plan)
     lines = [
       "whole response: usable at 50 ms",
       "  y 0-30 > join 30-50 > /page/a and 1 more",
@@ -266,17 +285,22 @@ test "parts with the same query share a line, and one with none has no chain" wi
 test "a lost response is explained, and exits as its report does" with scenarios {
   with_tool(() => {
     original = `{"header":"Acme","cart":{"total":9}}`
-    shown = run_on("explain", original, [
-      `"queries":{"auth":{"takes":10}`,
-      `"stock":{"takes":90,"error":"stock down"}`,
-      `"tax":{"takes":40,"error":"tax down"}`,
-      `"prices":{"after":["auth"],"takes":30,"error":"prices down"}`,
-      `"sum":{"after":["stock","prices","tax"],"takes":5}`,
-      `"total":{"after":["sum"],"takes":5}}`,
-      `"/header":{"query":"auth"}`,
-      `"/cart":{"ready":70}`,
-      `"/cart/total":{"query":"total"}`,
-    ])
+    plan = `
+      {
+        "queries": {
+          "auth": {"takes": 10},
+          "stock": {"takes": 90, "error": "stock down"},
+          "tax": {"takes": 40, "error": "tax down"},
+          "prices": {"after": ["auth"], "takes": 30, "error": "prices down"},
+          "sum": {"after": ["stock", "prices", "tax"], "takes": 5},
+          "total": {"after": ["sum"], "takes": 5}
+        },
+        "/header": {"query": "auth"},
+        "/cart": {"ready": 70},
+        "/cart/total": {"query": "total"}
+      }
+      `
+    shown = run_on("explain", original, plan)
     lines = [
       "whole response: replaced at 70 ms: prices down",
       "  auth 0-10 > prices 10-40 failed > sum skipped > total skipped > /cart/total",
@@ -298,13 +322,18 @@ test "a lost response is explained, and exits as its report does" with scenarios
 test "a circle is refused even if no part uses it" with scenarios {
   with_tool(() => {
     original = `{"a":1}`
-    shown = run_on("encode", original, [
-      `"queries":{"fine":{"takes":5}`,
-      `"loop-a":{"after":["fine","loop-c"],"takes":0}`,
-      `"loop-b":{"after":["loop-a"],"takes":0}`,
-      `"loop-c":{"after":["loop-b"],"takes":0}}`,
-      `"/a":{"query":"fine"}`,
-    ])
+    plan = `
+      {
+        "queries": {
+          "fine": {"takes": 5},
+          "loop-a": {"after": ["fine", "loop-c"], "takes": 0},
+          "loop-b": {"after": ["loop-a"], "takes": 0},
+          "loop-c": {"after": ["loop-b"], "takes": 0}
+        },
+        "/a": {"query": "fine"}
+      }
+      `
+    shown = run_on("encode", original, plan)
     expect shown == refusal(`query "loop-a" waits for itself: loop-a -> loop-c -> loop-b -> loop-a`)
   })
 }
@@ -312,7 +341,7 @@ test "a circle is refused even if no part uses it" with scenarios {
 test "a star that reaches nothing is refused" with scenarios {
   with_tool(() => {
     original = `{"feed":[{"likes":1},{"likes":2}]}`
-    shown = run_on("explain", original, [`"/feed/*/lieks":{"ready":5}`])
+    shown = run_on("explain", original, `{"/feed/*/lieks":{"ready":5}}`)
     expect shown == refusal(`"/feed/*/lieks" isn't in the result`)
   })
 }
@@ -320,19 +349,24 @@ test "a star that reaches nothing is refused" with scenarios {
 test "an unknown query is refused" with scenarios {
   with_tool(() => {
     original = `{"a":1}`
-    shown = run_on("explain", original, [
-      `"queries":{"posts":{"after":["atuh"],"takes":5}`,
-      `"auth":{"takes":1}}`,
-      `"/a":{"query":"posts"}`,
-    ])
+    plan = `
+      {
+        "queries": {
+          "posts": {"after": ["atuh"], "takes": 5},
+          "auth": {"takes": 1}
+        },
+        "/a": {"query": "posts"}
+      }
+      `
+    shown = run_on("explain", original, plan)
     expect shown == refusal(`query "posts" waits for "atuh", which isn't a query`)
   })
 }
 
 test "explain shows control characters as the report does" with scenarios {
   with_tool(() => {
-    entry = `"/a\n\u200e":{"section":"optional","error":"\u001b[2J\u202e "}`
-    expect run_on("explain", `{"a\n\u200e":1}`, [entry]).stdout.lines() == [
+    plan = `{"/a\n\u200e":{"section":"optional","error":"\u001b[2J\u202e "}}`
+    expect run_on("explain", `{"a\n\u200e":1}`, plan).stdout.lines() == [
       "whole response: usable at 0 ms",
       "/a\u{fffd} (optional): replaced at 0 ms: \u{fffd}[2J\u{fffd} ",
       "  /a\u{fffd}",
@@ -342,18 +376,18 @@ test "explain shows control characters as the report does" with scenarios {
 
 test "a bad field is refused with its query's name" with scenarios {
   with_tool(() => {
-    expect run_on(each("encode", "explain"), "1", [`"queries":{"auth":{}}`])
+    expect run_on(each("encode", "explain"), "1", `{"queries":{"auth":{}}}`)
       == refusal(`"queries.auth.takes": is needed`)
   })
 }
 
 test "a query or a field that's given twice is refused by name" with scenarios {
   with_tool(() => {
-    expect run_on("encode", "1", [`"queries":{"auth":{"takes":1},"auth":{"takes":2}}`])
+    expect run_on("encode", "1", `{"queries":{"auth":{"takes":1},"auth":{"takes":2}}}`)
       == refusal(`"queries.auth": is given twice`)
-    expect run_on("encode", "[1]", [`"/*":{"ready":1,"ready":2}`])
+    expect run_on("encode", "[1]", `{"/*":{"ready":1,"ready":2}}`)
       == refusal(`"/*.ready": is given twice`)
-    expect run_on("encode", "1", [`"queries":{"auth":{"after":[{"a":1,"a":2}]}}`])
+    expect run_on("encode", "1", `{"queries":{"auth":{"after":[{"a":1,"a":2}]}}}`)
       == refusal(`"queries.auth.after[0].a": is given twice`)
   })
 }
@@ -362,12 +396,17 @@ const user_and_ads = `{"user":"Ada","ads":"Buy"}`
 
 test "a slow query fails at its deadline" with scenarios {
   with_tool(() => {
-    shown = run_on("explain", user_and_ads, [
-      `"queries":{"auth":{"takes":40}`,
-      `"bids":{"after":["auth"],"takes":9000,"deadline":300}}`,
-      `"/user":{"query":"auth"}`,
-      `"/ads":{"query":"bids","section":"optional"}`,
-    ])
+    plan = `
+      {
+        "queries": {
+          "auth": {"takes": 40},
+          "bids": {"after": ["auth"], "takes": 9000, "deadline": 300}
+        },
+        "/user": {"query": "auth"},
+        "/ads": {"query": "bids", "section": "optional"}
+      }
+      `
+    shown = run_on("explain", user_and_ads, plan)
     lines = [
       "whole response: usable at 40 ms",
       "  auth 0-40 > /user",
@@ -382,16 +421,21 @@ test "a slow query fails at its deadline" with scenarios {
 
 test "an end or an error at the deadline stands, and a later one doesn't" with scenarios {
   with_tool(() => {
-    shown = run_on("encode", `{"a":1,"b":2,"c":3,"d":4}`, [
-      `"queries":{"just":{"takes":100,"deadline":100}`,
-      `"own":{"takes":100,"error":"no rows","deadline":100}`,
-      `"late":{"takes":101,"error":"no rows","deadline":100}`,
-      `"free":{"takes":200,"deadline":null}}`,
-      `"/a":{"query":"just","ready":5}`,
-      `"/b":{"query":"own","section":"optional"}`,
-      `"/c":{"query":"late","ready":5,"section":"optional"}`,
-      `"/d":{"query":"free"}`,
-    ])
+    plan = `
+      {
+        "queries": {
+          "just": {"takes": 100, "deadline": 100},
+          "own": {"takes": 100, "error": "no rows", "deadline": 100},
+          "late": {"takes": 101, "error": "no rows", "deadline": 100},
+          "free": {"takes": 200, "deadline": null}
+        },
+        "/a": {"query": "just", "ready": 5},
+        "/b": {"query": "own", "section": "optional"},
+        "/c": {"query": "late", "ready": 5, "section": "optional"},
+        "/d": {"query": "free"}
+      }
+      `
+    shown = run_on("encode", `{"a":1,"b":2,"c":3,"d":4}`, plan)
     lines = [
       `{"at":0,"id":0,"value":{"a":{"$section":{"$wait":1}},"b":{"$optional":{"$wait":2}},"c":{"$optional":{"$wait":3}},"d":{"$section":{"$wait":4}}}}`,
       `{"at":100,"id":2,"error":"no rows"}`,
@@ -405,12 +449,17 @@ test "an end or an error at the deadline stands, and a later one doesn't" with s
 
 test "a missed deadline skips the queries that wait for it" with scenarios {
   with_tool(() => {
-    shown = run_on("explain", `{"feed":["x","y"]}`, [
-      `"queries":{"auth":{"takes":500,"deadline":80}`,
-      `"geo":{"takes":90,"error":"no route"}`,
-      `"posts":{"after":["geo","auth"],"takes":10,"deadline":600}}`,
-      `"/feed":{"query":"posts"}`,
-    ])
+    plan = `
+      {
+        "queries": {
+          "auth": {"takes": 500, "deadline": 80},
+          "geo": {"takes": 90, "error": "no route"},
+          "posts": {"after": ["geo", "auth"], "takes": 10, "deadline": 600}
+        },
+        "/feed": {"query": "posts"}
+      }
+      `
+    shown = run_on("explain", `{"feed":["x","y"]}`, plan)
     lines = [
       "whole response: replaced at 80 ms: deadline passed",
       "  auth 0-80 failed > posts skipped > /feed",
@@ -427,11 +476,16 @@ test "a missed deadline skips the queries that wait for it" with scenarios {
 
 test "a query that its deadline cuts short is never too late" with scenarios {
   with_tool(() => {
-    shown = run_on("explain", user_and_ads, [
-      `"queries":{"auth":{"takes":40,"deadline":50}`,
-      `"bids":{"after":["auth"],"takes":9223372036854775807,"deadline":41}}`,
-      `"/ads":{"query":"bids","section":"optional"}`,
-    ])
+    plan = `
+      {
+        "queries": {
+          "auth": {"takes": 40, "deadline": 50},
+          "bids": {"after": ["auth"], "takes": 9223372036854775807, "deadline": 41}
+        },
+        "/ads": {"query": "bids", "section": "optional"}
+      }
+      `
+    shown = run_on("explain", user_and_ads, plan)
     lines = [
       "whole response: usable at 0 ms",
       "/user: usable at 0 ms",
@@ -444,13 +498,18 @@ test "a query that its deadline cuts short is never too late" with scenarios {
 
 test "a query that was still waiting at its deadline is shown with no start" with scenarios {
   with_tool(() => {
-    shown = run_on("explain", user_and_ads, [
-      `"queries":{"auth":{"takes":500}`,
-      `"geo":{"takes":400}`,
-      `"bids":{"after":["geo","auth"],"takes":10,"deadline":300}`,
-      `"banner":{"after":["bids"],"takes":10,"deadline":300}}`,
-      `"/ads":{"query":"banner","section":"optional"}`,
-    ])
+    plan = `
+      {
+        "queries": {
+          "auth": {"takes": 500},
+          "geo": {"takes": 400},
+          "bids": {"after": ["geo", "auth"], "takes": 10, "deadline": 300},
+          "banner": {"after": ["bids"], "takes": 10, "deadline": 300}
+        },
+        "/ads": {"query": "banner", "section": "optional"}
+      }
+      `
+    shown = run_on("explain", user_and_ads, plan)
     lines = [
       "whole response: usable at 0 ms",
       "/user: usable at 0 ms",
@@ -462,8 +521,8 @@ test "a query that was still waiting at its deadline is shown with no start" wit
 }
 
 fn encode_with_bids(fields: Str) -> CommandResult {
-  bids = `"queries":{"bids":{` + fields + "}}"
-  run_on("encode", user_and_ads, [bids, `"/ads":{"query":"bids"}`])
+  plan = `{"queries":{"bids":{FIELDS}},"/ads":{"query":"bids"}}`
+  run_on("encode", user_and_ads, plan.replace("FIELDS", fields))
 }
 
 test "a bad deadline is refused as a bad `takes` is" with scenarios {
@@ -480,12 +539,17 @@ test "a bad deadline is refused as a bad `takes` is" with scenarios {
 
 test "a plan with a star serves an empty feed" with scenarios {
   with_tool(() => {
-    shown = run_on("encode", `{"user":"Ada","feed":[]}`, [
-      `"queries":{"auth":{"takes":40}`,
-      `"likes":{"after":["auth"],"takes":60}}`,
-      `"/user":{"query":"auth"}`,
-      `"/feed/*/likes":{"query":"likes"}`,
-    ])
+    plan = `
+      {
+        "queries": {
+          "auth": {"takes": 40},
+          "likes": {"after": ["auth"], "takes": 60}
+        },
+        "/user": {"query": "auth"},
+        "/feed/*/likes": {"query": "likes"}
+      }
+      `
+    shown = run_on("encode", `{"user":"Ada","feed":[]}`, plan)
     lines = [
       `{"at":0,"id":0,"value":{"user":{"$section":{"$wait":1}},"feed":{"$section":[]}}}`,
       `{"at":40,"id":1,"value":"Ada"}`,
@@ -497,7 +561,7 @@ test "a plan with a star serves an empty feed" with scenarios {
 test "one empty list doesn't hide a misspelling that another list shows" with scenarios {
   with_tool(() => {
     original = `{"feed":[{"comments":[]},{"comments":[{"by":"Ada"}]}]}`
-    expect run_on("encode", original, [`"/feed/*/comments/*/yb":{"ready":5}`])
+    expect run_on("encode", original, `{"/feed/*/comments/*/yb":{"ready":5}}`)
       == refusal(`"/feed/*/comments/*/yb" isn't in the result`)
   })
 }
@@ -505,7 +569,7 @@ test "one empty list doesn't hide a misspelling that another list shows" with sc
 test "one empty list is enough for a star that finds nothing" with scenarios {
   with_tool(() => {
     original = `{"feed":[{"comments":[]},{"comments":null},{}]}`
-    expect run_on("encode", original, [`"/feed/*/comments/*/by":{"ready":5}`]) == printed(
+    expect run_on("encode", original, `{"/feed/*/comments/*/by":{"ready":5}}`) == printed(
       `{"at":0,"id":0,"value":{"feed":{"$section":[{"comments":[]},{"comments":null},{}]}}}`
     )
   })
@@ -554,30 +618,38 @@ test "each list's count is checked, even after the point, and may be left out" w
 
 test "a plan that names a feed's first item serves an empty feed" with scenarios {
   with_tool(() => {
-    shown = run_on("encode", `{"feed":[]}`, [
-      `"/feed/*":{"section":"optional"}`,
-      `"/feed/0":{"section":"required"}`,
-      `"/feed/0/title":{"ready":30}`,
-    ])
+    plan = `
+      {
+        "/feed/*": {"section": "optional"},
+        "/feed/0": {"section": "required"},
+        "/feed/0/title": {"ready": 30}
+      }
+      `
+    shown = run_on("encode", `{"feed":[]}`, plan)
     expect shown == printed(`{"at":0,"id":0,"value":{"feed":{"$section":[]}}}`)
-    expect run_on("encode", `{"feed":[]}`, [`"/feed/0":{"ready":5}`, `"/feed/1":{"ready":5}`])
+    expect run_on("encode", `{"feed":[]}`, `{"/feed/0":{"ready":5},"/feed/1":{"ready":5}}`)
       == refusal(`"/feed/1" isn't in the result`)
   })
 }
 
 test "the slowest query stands before one that was still waiting at its deadline" with scenarios {
   with_tool(() => {
-    shown = run_on("explain", `{"ads":1,"tips":2,"news":3}`, [
-      `"queries":{"slow":{"takes":5000}`,
-      `"bad":{"takes":900,"error":"down"}`,
-      `"even":{"takes":900}`,
-      `"bids":{"after":["bad","slow"],"takes":1,"deadline":300}`,
-      `"tips":{"after":["even","bad"],"takes":1,"deadline":899}`,
-      `"news":{"after":["slow","bad"],"takes":1,"deadline":900}}`,
-      `"/ads":{"query":"bids","section":"optional"}`,
-      `"/tips":{"query":"tips","section":"optional"}`,
-      `"/news":{"query":"news","section":"optional"}`,
-    ])
+    plan = `
+      {
+        "queries": {
+          "slow": {"takes": 5000},
+          "bad": {"takes": 900, "error": "down"},
+          "even": {"takes": 900},
+          "bids": {"after": ["bad", "slow"], "takes": 1, "deadline": 300},
+          "tips": {"after": ["even", "bad"], "takes": 1, "deadline": 899},
+          "news": {"after": ["slow", "bad"], "takes": 1, "deadline": 900}
+        },
+        "/ads": {"query": "bids", "section": "optional"},
+        "/tips": {"query": "tips", "section": "optional"},
+        "/news": {"query": "news", "section": "optional"}
+      }
+      `
+    shown = run_on("explain", `{"ads":1,"tips":2,"news":3}`, plan)
     lines = [
       "whole response: usable at 0 ms",
       "/ads (optional): replaced at 300 ms: deadline passed",
@@ -594,7 +666,7 @@ test "the slowest query stands before one that was still waiting at its deadline
 test "a result that repeats a member is refused with its pointer" with scenarios {
   with_tool(() => {
     original = `{"feed":[{"id":1},{"title":"a","title":"b"}]}`
-    expect run_on(each("encode", "explain"), original, []) == CommandResult {
+    expect run_on(each("encode", "explain"), original, `{}`) == CommandResult {
       exit_code: 1,
       stderr: "deferred: the result: \"/feed/1/title\": is given twice\n",
     }
@@ -610,7 +682,7 @@ table Level  | opening: Str          | closing: Str | step: Str {
   empty      | `{"":`                | `}`          | ""
 }
 
-type Levels = List<Level> where it.size < plan.max_result_depth - 1
+type Levels = List<Level> where it.size < max_result_depth - 1
 
 test "a repeated member's whole pointer is given, wherever it is" (levels: Levels) with scenarios {
   with_tool(() => {
@@ -623,7 +695,7 @@ test "a repeated member's whole pointer is given, wherever it is" (levels: Level
 
     text = "\{\"{long}\":{text}}"
     reason = "/{long}{pointer}\": is given twice"
-    expect run_on("encode", text, [])
+    expect run_on("encode", text, `{}`)
       == CommandResult { exit_code: 1, stderr: "deferred: the result: \"{reason}\n" }
     expect run_command("assemble", input: `{"at":0,"id":0,"value":` + text + "}")
       == bad_line(1, "\"/value{reason}")
@@ -632,13 +704,16 @@ test "a repeated member's whole pointer is given, wherever it is" (levels: Level
 
 test "null queries count as left out, and even an empty list has its count" with scenarios {
   with_tool(() => {
-    shown = run_on("encode", `{"feed":["a","b","c"],"tags":[]}`, [
-      `"queries":null`,
-      `"/feed":{"stream":true}`,
-      `"/feed/1":{"ready":50,"error":"gone","section":"optional"}`,
-      `"/feed/2":{"ready":20}`,
-      `"/tags":{"stream":true}`,
-    ])
+    plan = `
+      {
+        "queries": null,
+        "/feed": {"stream": true},
+        "/feed/1": {"ready": 50, "error": "gone", "section": "optional"},
+        "/feed/2": {"ready": 20},
+        "/tags": {"stream": true}
+      }
+      `
+    shown = run_on("encode", `{"feed":["a","b","c"],"tags":[]}`, plan)
     lines = [
       `{"at":0,"id":0,"value":{"feed":{"$section":{"$list":1}},"tags":{"$section":{"$list":3}}}}`,
       `{"at":0,"id":1,"add":"a"}`,
