@@ -25,3 +25,15 @@ test "awkward numbers, strings and names come back exactly, even indented" with 
     expect run_command("assemble --pretty", input: sent).stdout.words().list().join("") == original
   })
 }
+
+test "a name's $ is doubled, and an early part goes with the one around it" with scenarios {
+  with_tool(() => {
+    write_file("plan", `{"/a~1b":{"ready":9},"/a~1b/big":{"ready":4}}`)
+    original = `{"$wait":1.50,"a/b":{"big":12345678901234567890123,"$$":-0}}`
+    lines = [
+      `{"at":0,"id":0,"value":{"$$wait":{"$section":1.50},"a/b":{"$section":{"$wait":1}}}}`,
+      `{"at":9,"id":1,"value":{"big":12345678901234567890123,"$$$":-0}}`,
+    ]
+    expect run_command("encode - plan", input: original) == printed(lines.join("\n"))
+  })
+}
