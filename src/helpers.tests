@@ -1,6 +1,16 @@
 import ./assembly { Assembly }
 import ./chunk
+import ./encoder
+import ./exact_json
+import ./plan { max_result_depth }
 import ./timeline { Section }
+
+// Returns the stream that `encode` would print.
+pub fn encoded(result_json: Str, plan_json: Str) -> Text {
+  original = exact_json.parse(result_json, max_result_depth)
+  chunks = encoder.encode(original.root(), plan.read(plan_json, original.root()).parts)
+  chunks.map(next => next.line()).join("")
+}
 
 pub fn assembled(lines: [Str]) -> Assembly {
   var received = Assembly()

@@ -1,19 +1,13 @@
 // Encodes random pages, reads their streams back, and compares what comes out with the model.
 import json
-import ./encoder
 import ./explain
 import ./failures
-import ./model { Page, Verdict }
+import ./helpers { encoded }
+import ./page_model { Page, Verdict }
 import ./plan { BadPlan }
 import ./plan_model { Draft }
 import ./stream { BadLine, Point }
 import ./timeline
-
-fn encoded(result_json: Str, plan_json: Str) -> Text {
-  original = json.parse(result_json)
-  chunks = encoder.encode(original.root(), plan.read(plan_json, original.root()).parts)
-  chunks.map(next => next.line()).join("")
-}
 
 fn shown(sent: Str, point: Point) -> Text {
   reading = stream.read(sent, point)
@@ -34,7 +28,7 @@ fn without_numbers(view: Str) -> Text {
 }
 
 test "with no failures, the assembled result is the original" (seed: u32) {
-  page = model.random_page(seed, has_failures: false)
+  page = page_model.random_page(seed, has_failures: false)
   expect shown(encoded(page.result_json(), page.plan_json()), Point {}) == page.result_json()
 }
 
@@ -45,9 +39,9 @@ test "any JSON comes back" (sample: json.Sample) {
 
 test "at every moment, the reader sees what the model does" {
   for seed in 0..1000 {
-    page = model.random_page(u32(seed), has_failures: seed % 4 != 0)
+    page = page_model.random_page(u32(seed), has_failures: seed % 4 != 0)
     sent = encoded(page.result_json(), page.plan_json())
-    for at in 0..=model.last_time {
+    for at in 0..=page_model.last_time {
       expect without_numbers(shown(sent, Point { at })) == page.view(page.pieces[0], at)
     }
   }
@@ -61,7 +55,7 @@ fn passes_for_whole(lines: [Str]) -> Bool {
 
 test "a stream that has lost a line, or repeats one anywhere, never passes for whole" {
   for seed in 0..300 {
-    page = model.random_page(u32(seed), has_failures: seed % 2 == 0)
+    page = page_model.random_page(u32(seed), has_failures: seed % 2 == 0)
     sent = encoded(page.result_json(), page.plan_json())
     lines = sent.lines()
     expect passes_for_whole(lines)
@@ -89,9 +83,9 @@ fn verdict(section: timeline.Section) -> Verdict {
 
 test "at every moment, each section's times and the parts to blame are the model's" {
   for seed in 0..1000 {
-    page = model.random_page(u32(seed), has_failures: seed % 2 == 0)
+    page = page_model.random_page(u32(seed), has_failures: seed % 2 == 0)
     sent = encoded(page.result_json(), page.plan_json())
-    for at in 0..=model.last_time {
+    for at in 0..=page_model.last_time {
       reading = stream.read(sent, Point { at })
       expect timeline.sections(reading.response).map(verdict) == page.verdicts(at)
     }

@@ -1,11 +1,16 @@
-fn plan_of(source: Str) -> Plan {
-  read(source, json.parse(`{"a/b":{"~":1},"feed":[1,2],"":null}`).root()).parts
+// The results that most of these plans are for.
+const object = `{"a/b":{"~":1},"feed":[1,2],"":null}`
+const mixed_list = `[{"a":1},{"*":2},[3,4],5,[]]`
+
+fn plan_for(result_json: Str, plan_json: Str) -> Plan {
+  read(plan_json, exact_json.parse(result_json, max_result_depth).root()).parts
 }
 
 test "a pointer finds its part" {
-  plan = plan_of(
+  plan = plan_for(
+    object,
     `{"":{"ready":1},"/":{"ready":2},"/a~1b/~0":{"ready":3,"error":"x"},`
-      + `"/feed/1":{"section":"optional"},"/feed":{"stream":true}}`
+      + `"/feed/1":{"section":"optional"},"/feed":{"stream":true}}`,
   )
   expect plan.entry == Entry { ready: 1 }
   expect plan.child("").entry == Entry { ready: 2 }
@@ -18,17 +23,20 @@ test "a pointer finds its part" {
 
 test "a pointer to nothing is refused" {
   pointer = each("/fed", "/feed/2", "/feed/01", "/feed/-", "/feed/0/x", "/a", "/a~1b/~")
-  expect plan_of("\{\"{pointer}\":\{}}") fails BadPlan { reason: "isn't in the result", .. }
+  expect plan_for(object, "\{\"{pointer}\":\{}}") fails BadPlan {
+    reason: "isn't in the result",
+    ..,
+  }
 }
 
 test "a refusal spells the pointer as the plan did" {
-  expect plan_of(`{"/a~1b/~":{}}`) fails BadPlan { pointer: "/a~1b/~", .. }
-  expect plan_of(`{"/a~1b/~0":{"stream":true}}`) fails BadPlan { pointer: "/a~1b/~0", .. }
+  expect plan_for(object, `{"/a~1b/~":{}}`) fails BadPlan { pointer: "/a~1b/~", .. }
+  expect plan_for(object, `{"/a~1b/~0":{"stream":true}}`) fails BadPlan { pointer: "/a~1b/~0", .. }
 }
 
 test "an entry that doesn't suit its part is refused" {
   source = each(`{"feed":{}}`, `{"/a~1b":{"stream":true}}`, `{"":{"section":"optional"}}`)
-  expect plan_of(source) fails BadPlan { .. }
+  expect plan_for(object, source) fails BadPlan { .. }
 }
 
 test "a malformed plan is refused" {
@@ -45,12 +53,15 @@ test "a malformed plan is refused" {
     `{"/feed":{"section":"maybe"}}`,
     `{"/feed":{"ready":1},"/feed":{"ready":2}}`,
   )
-  expect plan_of(source) fails json.Error { .. }
+  expect plan_for(object, source) fails json.Error { .. }
 }
 
 // The query "up" ends at 40, and "down" fails at 70.
 fn with_queries(entries: Str) -> Plan {
-  plan_of(`{"queries":{"up":{"takes":40},"down":{"takes":70,"error":"no"}},` + entries + "}")
+  plan_for(
+    object,
+    `{"queries":{"up":{"takes":40},"down":{"takes":70,"error":"no"}},` + entries + "}",
+  )
 }
 
 test "a part's time counts from its query's end" {
@@ -74,18 +85,14 @@ test "a part may be ready at the largest time, and no later" {
 }
 
 test "an entry's query has to exist" {
-  expect plan_of(`{"/feed":{"query":"up"}}`) fails BadPlan {
+  expect plan_for(object, `{"/feed":{"query":"up"}}`) fails BadPlan {
     pointer: "/feed",
     reason: `waits for "up", which isn't a query`,
   }
 }
 
-fn starred(source: Str) -> Plan {
-  read(source, json.parse(`[{"a":1},{"*":2},[3,4],5,[]]`).root()).parts
-}
-
 test "a star passes over the items that lack the rest of its pointer" {
-  plan = starred(`{"/*/a":{"ready":1},"/*/*":{"ready":2}}`)
+  plan = plan_for(mixed_list, `{"/*/a":{"ready":1},"/*/*":{"ready":2}}`)
   expect plan.child("0").child("a").entry == Entry { ready: 1 }
   expect plan.child("1").child("*").entry == Entry { ready: 2 }
   expect plan.child("2").child(each("0", "1")).entry == Entry { ready: 2 }
@@ -93,9 +100,10 @@ test "a star passes over the items that lack the rest of its pointer" {
 }
 
 test "0 and false win a merge, and null doesn't" {
-  plan = starred(
+  plan = plan_for(
+    mixed_list,
     `{"/2/*":{"ready":9,"stream":true,"error":"x"},"/2/0":{"ready":0,"stream":false},`
-      + `"/2/1":{"ready":null,"error":null,"stream":false}}`
+      + `"/2/1":{"ready":null,"error":null,"stream":false}}`,
   )
   expect plan.child("2").child("0").entry == Entry { ready: 0, error: "x" }
   expect plan.child("2").child("1").entry == Entry { ready: 9, error: "x" }
@@ -103,17 +111,20 @@ test "0 and false win a merge, and null doesn't" {
 
 test "an entry that reaches no part is refused by its whole pointer" {
   pointer = each("/*/b", "/*/b/c", "/0/*", "/3/*", "/**", "/*/2", "/9/*")
-  expect starred(`{"/*/a":{},"` + pointer + `":{}}`) fails BadPlan {
+  expect plan_for(mixed_list, `{"/*/a":{},"` + pointer + `":{}}`) fails BadPlan {
     reason: "isn't in the result",
     ..,
   }
 
-  expect starred(`{"/*/b/c":{}}`) fails BadPlan { pointer: "/*/b/c", .. }
+  expect plan_for(mixed_list, `{"/*/b/c":{}}`) fails BadPlan { pointer: "/*/b/c", .. }
 }
 
 test "an entry is accepted if a star or 0 on an empty list is the first step to find nothing" {
   pointer = each("/4/*", "/4/0", "/4/0/*", "/4/0/1", "/4/*/a/0/*", "/4/*" + "/a".repeat(100_000))
-  plan = starred(`{"` + pointer + `":{"ready":5,"error":"x","stream":true,"section":"optional"}}`)
+  plan = plan_for(
+    mixed_list,
+    `{"` + pointer + `":{"ready":5,"error":"x","stream":true,"section":"optional"}}`,
+  )
   expect plan.entry == Entry {} and plan.child("4").entry == Entry {}
 }
 
@@ -131,22 +142,25 @@ test "an empty list excuses no other step" {
     "/*/*/*",
     "/*".repeat(100_000),
   )
-  expect starred(`{"/4/*":{},"` + pointer + `":{}}`) fails BadPlan {
+  expect plan_for(mixed_list, `{"/4/*":{},"` + pointer + `":{}}`) fails BadPlan {
     reason: "isn't in the result",
     ..,
   }
 }
 
 test "an entry behind an empty list still has its fields and its query checked" {
-  expect starred(each(`{"/4/*":{"ready":-1}}`, `{"/4/*":{"redy":1}}`)) fails json.Error { .. }
-  expect starred(`{"/4/*":{"query":"up"}}`) fails BadPlan {
+  expect plan_for(
+    mixed_list,
+    each(`{"/4/*":{"ready":-1}}`, `{"/4/*":{"redy":1}}`),
+  ) fails json.Error { .. }
+  expect plan_for(mixed_list, `{"/4/*":{"query":"up"}}`) fails BadPlan {
     pointer: "/4/*",
     reason: `waits for "up", which isn't a query`,
   }
 }
 
 test "a merged entry that doesn't suit its part names the pointer that's at fault" {
-  expect starred(`{"/0":{"ready":1},"/*":{"stream":true}}`) fails BadPlan {
+  expect plan_for(mixed_list, `{"/0":{"ready":1},"/*":{"stream":true}}`) fails BadPlan {
     pointer: "/*",
     reason: `reaches "/0", which isn't a list, so it can't be streamed`,
   }
@@ -166,10 +180,6 @@ fn result_along(steps: [Str], innermost: Str) -> Text {
   if step is "*" | "0" { "[{inner}]" } else { "\{\"{step}\":{inner}}" }
 }
 
-fn read_for(source: Str, original: Str) -> Timing {
-  read(source, exact_json.parse(original, max_result_depth).root())
-}
-
 table Step   | text: Str {
   every_item | "*"
   first_item | "0"
@@ -179,10 +189,10 @@ table Step   | text: Str {
 test "a plan that serves a list of one item also serves that list empty" (drawn: List<Step>) {
   steps = drawn.map(step => step.text)
   source = `{"` + steps.map(step => "/{step}").join("") + `":{"ready":5}}`
-  expect read_for(source, result_along(steps, "1")) succeeds
+  expect plan_for(result_along(steps, "1"), source) succeeds
   for depth, step in drawn {
     if step is :member { continue }
-    expect read_for(source, result_along(steps[..depth], "[]")) succeeds
+    expect plan_for(result_along(steps[..depth], "[]"), source) succeeds
   }
 }
 
@@ -195,8 +205,8 @@ test "each field that a plan may leave out may be null, which means the same" {
     (`{"":{"query":"a"},"queries":{"a":{@"takes":1}}}`, "after error deadline"),
   ] {
     for name in names.words() {
-      expect plan_of(template.replace("@", "\"{name}\":null,"))
-        == plan_of(template.replace("@", ""))
+      expect plan_for(object, template.replace("@", "\"{name}\":null,"))
+        == plan_for(object, template.replace("@", ""))
     }
   }
 }
@@ -204,5 +214,5 @@ test "each field that a plan may leave out may be null, which means the same" {
 test "a null entry, query or name in `after` is refused as wrong, and isn't said to be needed" {
   source =
     each(`{"/feed":null}`, `{"queries":{"a":null}}`, `{"queries":{"a":{"takes":1,"after":[null]}}}`)
-  expect plan_of(source) fails json.Error { cause: :invalid, .. }
+  expect plan_for(object, source) fails json.Error { cause: :invalid, .. }
 }

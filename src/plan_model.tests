@@ -1,7 +1,7 @@
 // Random plans with queries and stars, and a slow model that writes them out and explains them. It
-// follows the ticket's words, and calls none of the program's code.
+// follows the rules in README.md, and calls none of the program's code.
 import random
-import ./model { Form, Mark, Page, Piece }
+import ./page_model { Form, Mark, Page, Piece }
 
 // A query. It only waits for those before it in the list, but they're shuffled in the plan.
 data Job { after: List<Int>, takes: Int, is_failing: Bool, deadline: Int? = none }
@@ -12,7 +12,7 @@ data Rule { pointer: Text, ready: Int?, error: Text?, mark: Mark?, is_streamed: 
 pub type Draft { page: Page, jobs: List<Job>, job_order: List<Int>, rules: List<Rule> }
 
 pub fn random_draft(seed: u32) -> Draft {
-  var rng = random.new(seed +% 1_000_000), page = model.random_page(seed, has_failures: false)
+  var rng = random.new(seed +% 1_000_000), page = page_model.random_page(seed, has_failures: false)
   for edit piece in page.pieces { piece.pointer = with_awkward_names(piece.pointer) }
   jobs = List.filled_by(1 + rng.below(6), index => Job {
     after: shuffled(index, edit rng).first_items(rng.below(4)),
