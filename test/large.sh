@@ -1,8 +1,7 @@
 #!/bin/sh
 # Runs a wide result, and the deepest inputs that are allowed, through the built program.
 set -eu
-
-repeat() { awk -v text="$1" -v count="$2" 'BEGIN { while (count-- > 0) printf "%s", text }'; }
+. "$(dirname "$0")/helpers.sh"
 
 # Checks that the files result and plan come back exactly, and that the report has $1 sections.
 round_trip() {
@@ -11,13 +10,6 @@ round_trip() {
   cmp result assembled
   "$PROGRAM" report stream > report
   [ "$(grep -c 'usable at' report)" = "$1" ]
-}
-
-expect_too_deep() {
-  code=0
-  "$PROGRAM" "$@" > out 2> err || code=$?
-  [ "$code" = 1 ]
-  grep -Eq 'deep|nest' err
 }
 
 # 200,000 streamed items, each a section, whose slow parts arrive in reverse order.
@@ -45,7 +37,8 @@ awk 'BEGIN {
 }' > plan
 round_trip 1000
 echo "[$(cat result)]" > deeper
-expect_too_deep encode deeper plan
+expect_exit 1 "$PROGRAM" encode deeper plan
+grep -Eq 'deep|nest' err
 
 # A stream with 5,000 levels in one chunk, and one with a chunk for each level.
 echo "$(repeat '[' 5000)$(repeat ']' 5000)" > result
@@ -62,7 +55,8 @@ for stream in whole chain; do
   "$PROGRAM" report "$stream" > report
 done
 echo "{\"at\":0,\"id\":0,\"value\":[$(cat result)]}" > deeper
-expect_too_deep assemble deeper
+expect_exit 1 "$PROGRAM" assemble deeper
+grep -Eq 'deep|nest' err
 
 # A part's pointer takes time for its length, and not for its length times its depth. Here 40 parts
 # have pointers of 5 MB each, which takes about a second.
@@ -75,7 +69,7 @@ parts=$(awk 'BEGIN { for (i = 1; i <= 40; i++) printf "{\"$optional\":{\"$wait\"
 
 # Checks that the command $1 prints $2 whole pointers in time.
 expect_pointers() {
-  timeout 20 "$PROGRAM" "$1" long_pointers > out || { echo "$1 failed, or was too slow"; exit 1; }
+  expect_exit 0 timeout 20 "$PROGRAM" "$1" long_pointers
   [ "$(tr -cd / < out | wc -c)" -eq $(($2 * 4991)) ]
 }
 
@@ -88,7 +82,5 @@ parts=$(awk 'BEGIN { for (i = 1; i <= 20000; i++) printf "{\"$wait\":%d},", i }'
   echo "{\"at\":0,\"id\":0,\"value\":$(repeat '{"a":{"$section":' 2000)[${parts}0]$(repeat '}}' 2000)}"
   echo '{"at":1,"id":1,"error":"down"}'
 } > nested
-code=0
-timeout 20 "$PROGRAM" report nested > report 2> err || code=$?
-[ "$code" = 4 ]
-[ "$(grep -c 'replaced at 1 ms' report)" = 2001 ]
+expect_exit 4 timeout 20 "$PROGRAM" report nested
+[ "$(grep -c 'replaced at 1 ms' out)" = 2001 ]

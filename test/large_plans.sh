@@ -2,9 +2,8 @@
 # Runs long chains of queries and wide stars through the built program. Each takes a few seconds at
 # most.
 set -eu
+. "$(dirname "$0")/helpers.sh"
 
-fail() { echo "$1" >&2; exit 1; }
-repeat() { awk -v text="$1" -v count="$2" 'BEGIN { while (count-- > 0) printf "%s", text }'; }
 run() { timeout 30 "$PROGRAM" "$@" || fail "$* failed, or was too slow"; }
 
 # Prints a plan with a chain of 100,000 queries, the last one first. $1 is the rest of q0.
@@ -25,24 +24,17 @@ awk 'BEGIN {
   print "whole response"
 }' | cmp - out
 
-# Checks that explain exits with $1.
-expect_exit() {
-  code=0
-  timeout 30 "$PROGRAM" explain result plan > out 2> err || code=$?
-  [ "$code" = "$1" ] || fail "expected exit code $1, but got $code"
-}
-
 chain ',"error":"down"' > plan
-expect_exit 4
+expect_exit 4 timeout 30 "$PROGRAM" explain result plan
 [ "$(grep -o skipped out | wc -l)" -eq 99999 ]
 
 chain ',"deadline":0' > plan
-expect_exit 4
+expect_exit 4 timeout 30 "$PROGRAM" explain result plan
 grep -qx 'whole response: replaced at 0 ms: deadline passed' out
 [ "$(grep -o skipped out | wc -l)" -eq 99999 ]
 
 chain ',"after":["q99999"]' > plan
-expect_exit 1
+expect_exit 1 timeout 30 "$PROGRAM" explain result plan
 [ ! -s out ]
 grep -q 'waits for itself' err
 
@@ -91,7 +83,7 @@ run encode result plan > stream
 run encode result plain > expected
 cmp expected stream
 echo "$(repeat '[' 1000)1$(repeat ']' 1000)" > result
-expect_exit 1
+expect_exit 1 timeout 30 "$PROGRAM" explain result plan
 [ ! -s out ]
 
 # 100,000 entries behind a star that meets 300,000 empty lists.

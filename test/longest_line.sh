@@ -2,6 +2,7 @@
 # Tries the longest chunk that a reader takes, and one that's a byte longer.
 # It needs a few GB of memory.
 set -eu
+. "$(dirname "$0")/helpers.sh"
 
 echo '{"":{"ready":1}}' > plan
 
@@ -14,7 +15,6 @@ result() {
 }
 
 encode() { result "$1" | "$PROGRAM" encode - plan; }
-fail() { echo "$1"; exit 1; }
 
 longest=1073741823
 [ "$(encode $longest | "$PROGRAM" assemble | cksum)" = "$(result $longest | cksum)" ] ||
