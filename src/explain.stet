@@ -1,8 +1,7 @@
 // Says what the report does, with the chain of queries behind each part that it names.
-import unicode
 import ./fragment { Id }
 import ./plan { Plan, Timing }
-import ./report
+import ./report { printable }
 import ./response { Part, Source }
 import ./schedule { QueryId, Schedule }
 import ./timeline
@@ -94,6 +93,3 @@ fn link(timed: Schedule, id: QueryId) -> Text {
   start = run.start else return "{name} failed at {run.end}"
   "{name} {start}-{run.end}" + if run.culprit is none { "" } else { " failed" }
 }
-
-// Treats control characters as the report's cells do.
-fn printable(text: Str) -> Text { unicode.format_table([[text]], []).trim_suffix("\n") }

@@ -37,13 +37,17 @@ fn lay_out(take rows: List<List<Text>>) -> Text {
 
   var out = ""
   for index, line in aligned.lines() {
-    // As a cell, the title has its control characters replaced.
-    if long_titles.get(index) is some(long) { out.add(unicode.format_table([[long]], [])) }
+    if long_titles.get(index) is some(long) { out.add("{printable(long)}\n") }
     out.add("{line}\n")
   }
 
   out
 }
+
+// Cleans the control characters out of text that isn't in a table, just as a cell's are. It takes a
+// table to do that, since `printf.replace_control_chars` replaces direction marks that a cell
+// drops.
+pub fn printable(text: Str) -> Text { unicode.format_table([[text]], []).trim_suffix("\n") }
 
 data Line { status: Text, reason: Text }
 
@@ -64,16 +68,16 @@ fn history(section: Section) -> List<Line> {
 // Gives each source a line, and shows the status on the first.
 fn with_reasons(status: Str, verb: Str, sources: [Source]) -> List<Line> {
   if sources.is_empty() { return [Line { status, reason: "" }] }
-  var lines = sources.map(source => Line { status: "", reason: "{verb} {describe(source)}" })
+  var lines = sources.map(source => Line { status: "", reason: "{verb} {numbered_name(source)}" })
   lines[0].status = status
   lines
 }
 
 pub fn describe_failure(failure: Failure) -> Text {
-  "{describe(failure.source)} failed: {failure.message}"
+  "{numbered_name(failure.source)} failed: {failure.message}"
 }
 
-fn describe(source: Source) -> Text { "{part_name(source)} (#{source.id})" }
+fn numbered_name(source: Source) -> Text { "{part_name(source)} (#{source.id})" }
 
 pub fn part_name(source: Source) -> Text {
   prefix = if source.kind is :list { "the rest of " } else { "" }

@@ -32,7 +32,7 @@ pub fn Section.usable_at(self) -> Time? {
 
 // Returns the whole response, and then each section that's known so far, in document order.
 pub fn sections(whole: Part) -> List<Section> {
-  claim describe(result, sites(whole))
+  claim are_sections_of(result, sites(whole))
 
   var found = List<Section>()
   context = Context {}.within(whole)
@@ -209,11 +209,11 @@ fn survey_section(
   inside
 }
 
-pub spec fn describe(found: [Section], expected: [Site]) -> Bool {
-  found.size == expected.size and every index, site in expected { found[index].describes(site) }
+pub spec fn are_sections_of(found: [Section], expected: [Site]) -> Bool {
+  found.size == expected.size and every index, site in expected { found[index].is_section_of(site) }
 }
 
-pub spec fn Section.describes(self, site: Site) -> Bool {
+pub spec fn Section.is_section_of(self, site: Site) -> Bool {
   opaque
   @place == site.place
     and @need == site.need
@@ -246,7 +246,7 @@ spec fn is_first_loss(loss: Failure?, around: Surroundings) -> Bool {
 }
 
 spec fn adds(before: [Section], after: [Section], expected: [Site]) -> Bool {
-  before.is_prefix_of(after) and describe(after[before.size..], expected)
+  before.is_prefix_of(after) and are_sections_of(after[before.size..], expected)
 }
 
 // From `start` on, the wait is over at just those times when the part has all that it needs.
