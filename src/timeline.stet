@@ -191,13 +191,6 @@ fn survey_section(
   claim is_blame_for(result, content, context.earliest)
   claim every source: Source { result.missing.has(source) == lacks(content, source) }
 
-  // Until it's replaced, the section is usable just when it's in place with all that it needs.
-  claim found.get((old found).size) is some(section) and every time: Time {
-    (context.loss is some(loss) and loss.at <= time)
-      or (section.status is :usable(at, _) and at <= time)
-        == (context.earliest <= time and has_all_by(content, time))
-  }
-
   spec site = Site { place: here, need, content, around: context.around }
   claim adds(old found, found, [site] + sites_in(content, context.around))
 
@@ -205,6 +198,15 @@ fn survey_section(
   inside = survey(content, context, edit found)
   status = context.status(inside)
   prove context.around.is_in_place_by(context.earliest)
+
+  // A step toward `adds`: until it's replaced, the section is usable just when it's in place with
+  // all that it needs.
+  prove every time: Time {
+    (context.loss is some(loss) and loss.at <= time)
+      or (status is :usable(at, _) and at <= time)
+        == (context.earliest <= time and has_all_by(content, time))
+  }
+
   found.insert(position, Section { place: here, need, status, loss: context.loss })
   inside
 }
