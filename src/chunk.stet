@@ -2,6 +2,7 @@
 import json
 import ./exact_json
 import ./fragment { Fragment, Id, Kind }
+import ./json_refusals { not_null }
 
 // Milliseconds since the request.
 pub type Time = Int where it >= 0
@@ -49,7 +50,7 @@ fn read_event(root: json.Node) -> Event {
   if root.get("add") is some(item) { return :add(fragment.read(item)) }
   if root.get("error") is some(message) { return :error(message.text()) }
   if not root.at("end").bool() { fail root.at("end").error("must be true") }
-  :end(root.get("count").map(count => exact_json.not_null(count).int(min: 0)))
+  :end(root.get("count").map(count => not_null(count).int(min: 0)))
 }
 
 const byte_order_mark = "\u{feff}"
@@ -70,7 +71,10 @@ pub fn is_torn(line: [u8]) -> Bool {
 }
 
 fn ends_too_soon(source: [u8]) -> Bool {
-  _ = exact_json.parse(source, max_line_depth) catch e { return e.offset == source.size }
+  _ = exact_json.parse(source, max_line_depth) catch e {
+    return e is json.Error(problem) and problem.offset == source.size
+  }
+
   false
 }
 

@@ -5,9 +5,10 @@ import json
 import system
 import ./chunk { Time }
 import ./encoder
-import ./exact_json
+import ./exact_json { Repeat }
 import ./explain
 import ./failures
+import ./json_refusals { given_twice }
 import ./plan { BadPlan, Timing }
 import ./report
 import ./schedule { BadQuery }
@@ -84,14 +85,18 @@ fn encode_files(result_file: cli.FileOrDash, plan_file: cli.File) -> (List<Text>
   result_json = io.reader_or_stdin(result_file.path()).read_all()
   plan_json = io.reader(plan_file.path()).read_all()
   original = exact_json.parse(result_json, plan.max_result_depth) catch e {
-    fail refused("the result: {exact_json.message(e)}")
+    fail match e {
+      json.Error(problem) => refused("the result: {problem.public_message()}")
+      Repeat(repeat) => refused("the result: {given_twice(repeat.pointer)}")
+    }
   }
 
   timing = plan.read(plan_json, original.root()) catch e {
     fail match e {
       BadPlan(bad) => refused("the plan: {json.quote(bad.pointer)} {bad.reason}")
       BadQuery(bad) => refused("the plan: query {json.quote(bad.name)} {bad.reason}")
-      json.Error(problem) => refused("the plan: {exact_json.message(problem)}")
+      json.Error(problem) => refused("the plan: {problem.public_message()}")
+      Repeat(repeat) => refused("the plan: {given_twice(repeat.field)}")
     }
   }
 

@@ -5,6 +5,7 @@ import json
 import ./chunk { Time }
 import ./exact_json
 import ./fragment { Need }
+import ./json_refusals { not_null }
 import ./place { Place }
 import ./pointers { Findings, Matches, Pointers }
 import ./queries { Queries }
@@ -53,7 +54,7 @@ pub fn Plan.child(self, name: Str) -> read Plan {
 // Fails unless every entry suits a part of `original`, so that a misspelled one isn't ignored. But
 // an entry needn't reach a part if it's a `*` or `0` on an empty list that stops it.
 pub fn read(source: [u8], original: json.Node) -> Timing {
-  document = exact_json.parse(source, max_result_depth, naming: :field)
+  document = exact_json.parse(source, max_result_depth)
   known = queries.read(document.root().at("queries"))
   var entries = List<Written>(), tree = Pointers()
   for member in document.root().entries() {
@@ -90,7 +91,7 @@ fn steps_of(pointer: Str) -> List<Str> {
 
 fn read_fields(member: json.Member, known: Queries) -> Fields {
   node = member.value
-  exact_json.not_null(node).deny_unknown_names(["ready", "error", "section", "stream", "query"])
+  not_null(node).deny_unknown_names(["ready", "error", "section", "stream", "query"])
   section = node.at("section")
   Fields {
     ready: node.at("ready").opt_int(min: 0),

@@ -51,9 +51,11 @@ test "a malformed plan is refused" {
     `{"/feed":{"ready":-5}}`,
     `{"/feed":{"ready":0.5}}`,
     `{"/feed":{"section":"maybe"}}`,
-    `{"/feed":{"ready":1},"/feed":{"ready":2}}`,
   )
   expect plan_for(object, source) fails json.Error { .. }
+  expect plan_for(object, `{"/feed":{"ready":1},"/feed":{"ready":2}}`) fails exact_json.Repeat {
+    ..,
+  }
 }
 
 // The query "up" ends at 40, and "down" fails at 70.

@@ -1,6 +1,6 @@
 // Reads a plan's member "queries", and the names that refer to its queries.
 import json
-import ./exact_json
+import ./json_refusals { not_null }
 import ./schedule { BadQuery, Query, QueryId, Schedule }
 
 pub type Queries { pub readonly schedule: Schedule, ids: Map<Text, QueryId> }
@@ -28,9 +28,9 @@ pub fn Queries.find(self, name: Str) -> QueryId? { @ids.get(name) }
 fn read_query(member: json.Member, ids: Map<Text, QueryId>) -> Query {
   name = member.name
   node = member.value
-  exact_json.not_null(node).deny_unknown_names(["after", "takes", "error", "deadline"])
+  not_null(node).deny_unknown_names(["after", "takes", "error", "deadline"])
   var after = Set<QueryId>()
-  for other in (node.at("after").opt_list(item => exact_json.not_null(item).text()) else []) {
+  for other in (node.at("after").opt_list(item => not_null(item).text()) else []) {
     id = ids.get(other)
       else fail BadQuery { name, reason: "waits for {json.quote(other)}, which isn't a query" }
     if after.has(id) {

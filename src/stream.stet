@@ -1,8 +1,10 @@
 // Reads a whole stream, and keeps the response as it stood at a chosen point.
+import json
 import ./assembly { Assembly }
 import ./chunk { Chunk, Time }
+import ./exact_json { Repeat }
+import ./json_refusals { given_twice }
 import ./response { Part }
-import ./exact_json
 
 // The point is after the chunks up to the time `at`, or after the first `chunks` of them. With
 // neither, it's the end of the stream.
@@ -29,7 +31,12 @@ pub fn read(input: [u8], point: Point) -> Reading {
 
     next = chunk.parse(line) catch e {
       if after is none and received.open_count() > 0 and chunk.is_torn(line) { break }
-      fail BadLine { line_number, message: exact_json.message(e) }
+      message = match e {
+        json.Error(problem) => problem.public_message()
+        Repeat(repeat) => given_twice(repeat.pointer)
+      }
+
+      fail BadLine { line_number, message }
     }
 
     if snapshot is none and point.time_if_before(next, received) is some(time) {

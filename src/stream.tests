@@ -1,5 +1,3 @@
-import json
-
 const sample = [
   `{"at":0,"id":0,"value":[{"$wait":1},{"$optional":{"$list":2}}]}`,
   `{"at":5,"id":2,"add":"é"}`,
