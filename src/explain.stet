@@ -89,7 +89,10 @@ fn Reason.line(self, timed: Schedule) -> Text {
 fn link(timed: Schedule, id: QueryId) -> Text {
   name = timed.queries[id].name
   run = timed.runs[id]
-  if timed.is_skipped(id) { return "{name} skipped" }
-  start = run.start else return "{name} failed at {run.end}"
-  "{name} {start}-{run.end}" + if run.culprit is none { "" } else { " failed" }
+  match run.outcome {
+    :ended(start) => "{name} {start}-{run.end}"
+    :failed(start, _) => "{name} {start}-{run.end} failed"
+    :skipped(_) => "{name} skipped"
+    :still_waiting => "{name} failed at {run.end}"
+  }
 }

@@ -167,11 +167,11 @@ fn Fields.entry(self, timed: Schedule) -> Entry? {
 
 spec fn Fields.plain_time(self, timed: Schedule) -> Int {
   run = @run(timed) else return @ready else 0
-  if run.culprit is none { run.end + (@ready else 0) } else { run.end }
+  if run.culprit() is none { run.end + (@ready else 0) } else { run.end }
 }
 
 spec fn Fields.plain_error(self, timed: Schedule) -> Text? {
-  culprit = @run(timed)?.culprit else return @error
+  culprit = @run(timed)?.culprit() else return @error
   match culprit {
     :error_of(failed) => timed.queries[failed].error
     :deadline => "deadline passed"

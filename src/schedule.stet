@@ -18,11 +18,37 @@ pub data Query {
 // What a query failed with. A skipped query has the same one as the query whose failure it took.
 pub type Culprit = error_of(QueryId) | deadline
 
+// What became of a query.
+pub type Outcome =
+  | ended(start: Time)
+  | failed(start: Time, culprit: Culprit)  // with its own error, or cut short by its deadline
+  | skipped(culprit: Culprit)              // It took the failure of one that it waited for.
+  | still_waiting                          // Its deadline passed before it could start.
+
 pub data Run {
-  start: Time?,        // It's none if the query was skipped, or was still waiting at its deadline.
-  end: Time,           // when it ended or failed
-  culprit: Culprit?,   // It's none if the query ended well.
+  outcome: Outcome,
+  end: Time,           // when it ended, failed or was skipped
   previous: QueryId?,  // the query that stands before it in a chain
+}
+
+// Returns none if the query never started.
+pub spec fn Run.start(self) -> Time? {
+  match @outcome {
+    :ended(start) | :failed(start, _) => start
+    :skipped(_) | :still_waiting => none
+  }
+}
+
+pub fn Run.culprit(self) -> Culprit? {
+  claim (result is none) == (@outcome is :ended(_))
+  claim if @outcome is :failed(_, own) | :skipped(own) { result == own }
+  claim if @outcome is :still_waiting { result is some(:deadline) }
+
+  match @outcome {
+    :ended(_) => none
+    :failed(_, culprit) | :skipped(culprit) => culprit
+    :still_waiting => Culprit.deadline
+  }
 }
 
 // Each query has the run at its own index.
@@ -43,14 +69,14 @@ pub type Schedule {
 
   // No query starts before all that it waits for have ended.
   claim every id, query in @queries {
-    if @runs[id].start is some(start) {
-      every other in query.after { @runs[other].culprit is none and @runs[other].end <= start }
+    if @runs[id].start() is some(start) {
+      every other in query.after { @runs[other].culprit() is none and @runs[other].end <= start }
     }
   }
 
   // No query runs past its deadline, or starts after it.
   claim every id, query in @queries {
-    if query.deadline is some(deadline) { (@runs[id].start else 0) <= @runs[id].end <= deadline }
+    if query.deadline is some(deadline) { (@runs[id].start() else 0) <= @runs[id].end <= deadline }
   }
 
   // A chain never hides a slower query, except behind the failure that a skipped query took.
@@ -63,7 +89,7 @@ pub type Schedule {
   }
 
 pub spec fn Run.took_failure_of(self, other: Run) -> Bool {
-  other.culprit is not none and @culprit == other.culprit and @end == other.end
+  @outcome is :skipped(culprit) and other.culprit() == culprit and @end == other.end
 }
 
 pub data BadQuery { name: Text, reason: Text }
@@ -158,7 +184,7 @@ pub spec fn Run.follows(self, query: Query, id: QueryId, awaited: [Run]) -> Bool
   any index, other in awaited {
     @previous == query.after[index]
       and if has_failure_by(awaited, query.deadline) {
-        is_first_failure(awaited, index) and @start is none and @took_failure_of(other)
+        is_first_failure(awaited, index) and @took_failure_of(other)
       } else {
         is_last_to_end(awaited, index) and @runs_from(other.end, query, id)
       }
@@ -167,23 +193,21 @@ pub spec fn Run.follows(self, query: Query, id: QueryId, awaited: [Run]) -> Bool
 
 pub spec fn has_failure_by(runs: [Run], deadline: Time?) -> Bool {
   any run in runs {
-    run.culprit is not none and if deadline is some(at) { run.end <= at }
+    run.culprit() is not none and if deadline is some(at) { run.end <= at }
   }
 }
 
 // Whether this is the run of a query whose wait is over at `start`.
 pub spec fn Run.runs_from(self, start: Time, query: Query, id: QueryId) -> Bool {
-  own: Culprit? = if query.error is none { none } else { :error_of(id) }
-  @ends_as(start + query.takes, own, query.deadline)
-    and if query.deadline is some(at) and at < start { @start is none } else { @start == start }
-}
-
-// Whether it ends at `due` with this culprit, or else fails at a deadline that comes before that.
-pub spec fn Run.ends_as(self, due: Int, culprit: Culprit?, deadline: Time?) -> Bool {
-  if deadline is some(at) and at < due {
-    @end == at and @culprit is some(:deadline)
+  due = start + query.takes
+  if query.deadline is some(at) and at < start {
+    @end == at and @outcome is :still_waiting
+  } else if query.deadline is some(at) and at < due {
+    @end == at and @outcome == :failed(start, :deadline)
+  } else if query.error is none {
+    @end == due and @outcome == :ended(start)
   } else {
-    @end == due and @culprit == culprit
+    @end == due and @outcome == :failed(start, :error_of(id))
   }
 }
 
@@ -197,8 +221,8 @@ pub spec fn is_last_to_end(runs: [Run], index: Int) -> Bool {
 // Whether the run at `index` failed before the others that did, or ties and is listed ahead.
 pub spec fn is_first_failure(runs: [Run], index: Int) -> Bool {
   first = runs.get(index) else return false
-  first.culprit is not none and every position, other in runs {
-    if other.culprit is not none {
+  first.culprit() is not none and every position, other in runs {
+    if other.culprit() is not none {
       first.end < other.end or (first.end == other.end and index <= position)
     }
   }
@@ -210,46 +234,58 @@ fn run_of(query: Query, id: QueryId, awaited: [Run]) -> Run {
   claim if succeeds { result.follows(query, id, awaited) }
   claim fails
     == (query.deadline is none
-      and awaited.all(run => run.culprit is none)
+      and awaited.all(run => run.culprit() is none)
       and any run in awaited { run.end + query.takes > Int.max_value() })
 
-  if awaited.find_min_by(run => (run.culprit is none, run.end)) is some(first)
-      and awaited[first].culprit is not none
-      and not (query.deadline is some(deadline) and deadline < awaited[first].end) {
-    return Run { ..awaited[first], start: none, previous: query.after[first] }
-  }
-
+  // The wait is over at the first failure, or else when the last of them has ended.
+  failure = first_failure(awaited)
   last = awaited.find_max_by(run => run.end)
-  previous = last.map(index => query.after[index])
-  start = if last is some(index) { awaited[index].end } else { 0 }
-  if query.deadline is some(deadline) and deadline - start < query.takes {
-    return Run {
-      start: if start <= deadline { start } else { none },
-      end: deadline,
-      culprit: :deadline,
-      previous,
-    }
+  wait_end = if (failure else last) is some(index) { awaited[index].end } else { 0 }
+  slowest = last.map(index => query.after[index])
+  if query.deadline_before(wait_end) is some(deadline) {
+    return Run { outcome: :still_waiting, end: deadline, previous: slowest }
   }
 
-  end = start.checked_add(query.takes)
+  if failure is some(index) and awaited[index].culprit() is some(culprit) {
+    return Run { outcome: :skipped(culprit), end: wait_end, previous: query.after[index] }
+  }
+
+  started_run(query, id, wait_end, slowest)
+}
+
+// Returns the index of the run that failed earliest, if any did.
+fn first_failure(runs: [Run]) -> Size? {
+  // False sorts before true, so the earliest failure comes ahead of any run that ended well.
+  index = try runs.find_min_by(run => (run.culprit() is none, run.end))
+  if runs[index].culprit() is none { none } else { index }
+}
+
+fn started_run(query: Query, id: QueryId, start: Time, previous: QueryId?) -> Run {
+  // The sum may pass the largest time, which does no harm if a deadline cuts the query short.
+  due = i128(start) + query.takes
+  if query.deadline_before(due) is some(deadline) {
+    return Run { outcome: :failed(start, :deadline), end: deadline, previous }
+  }
+
+  end = Int.of(due)
     else fail BadQuery { name: query.name, reason: "would end after {Int.max_value()} ms" }
-  Run { start, end, culprit: if query.error is none { none } else { :error_of(id) }, previous }
+  outcome: Outcome = if query.error is none { :ended(start) } else { :failed(start, :error_of(id)) }
+  Run { outcome, end, previous }
+}
+
+// Returns the deadline if it passes before `time`. What happens just at the deadline is in time.
+fn Query.deadline_before(self, time: i128) -> Time? {
+  if @deadline is some(deadline) and deadline < time { deadline } else { none }
 }
 
 // Returns the message that the query fails with, if it fails or is skipped.
 pub fn Schedule.error(self, id: QueryId) -> Text? {
-  claim (result is none) == (@runs[id].culprit is none)
+  claim (result is none) == (@runs[id].culprit() is none)
 
-  match try @runs[id].culprit {
+  match try @runs[id].culprit() {
     :error_of(failed) => @queries[failed].error
     :deadline => "deadline passed"
   }
-}
-
-// Whether the query took another's failure. If its deadline came before that, it didn't.
-pub fn Schedule.is_skipped(self, id: QueryId) -> Bool {
-  run = @runs[id]
-  run.start is none and run.previous is some(previous) and @runs[previous].end == run.end
 }
 
 // Returns the queries that led to `last`, each before the one that it kept waiting.
@@ -257,7 +293,7 @@ pub fn Schedule.chain(self, last: QueryId) -> List<QueryId> {
   claim result.last() == last and every id in result { id < @runs.size }
 
   // It begins at 0 and has no gap.
-  claim @runs[result[0]].start == 0
+  claim @runs[result[0]].start() == 0
   claim every index in 1..result.size { @is_link(result[index - 1], result[index]) }
 
   var backward: List<QueryId> = [last], first = last
@@ -279,8 +315,8 @@ pub spec fn Schedule.is_link(self, earlier: QueryId, later: QueryId) -> Bool {
   run.previous == earlier
     and @queries[later].after.has(earlier)
     and if @queries[later].deadline is some(deadline) and deadline < @runs[earlier].end {
-      run.start is none and run.end == deadline and run.culprit is some(:deadline)
+      run.outcome is :still_waiting and run.end == deadline
     } else {
-      (run.start else run.end) == @runs[earlier].end
+      (run.start() else run.end) == @runs[earlier].end
     }
 }

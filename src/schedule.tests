@@ -6,10 +6,10 @@ test "a query starts when the last that it waits for has ended, in any order" {
     Query { name: "auth", takes: 40 },
   ])
   expect timed.runs == [
-    Run { start: 60, end: 65, culprit: none, previous: 2 },
-    Run { start: 40, end: 60, culprit: none, previous: 3 },
-    Run { start: 0, end: 60, culprit: none, previous: none },
-    Run { start: 0, end: 40, culprit: none, previous: none },
+    Run { outcome: :ended(60), end: 65, previous: 2 },
+    Run { outcome: :ended(40), end: 60, previous: 3 },
+    Run { outcome: :ended(0), end: 60, previous: none },
+    Run { outcome: :ended(0), end: 40, previous: none },
   ]
   expect timed.chain(0) == [2, 0] and timed.chain(3) == [3]
 }
@@ -23,8 +23,8 @@ test "a skipped query takes the earliest failure, and the first listed on a tie"
     Query { name: "sum", after: [0, 1, 3, 2], takes: 5, error: "its own" },
     Query { name: "total", after: [4], takes: Int.max_value() },
   ])
-  expect timed.runs[4] == Run { start: none, end: 40, culprit: :error_of(3), previous: 3 }
-  expect timed.runs[5] == Run { start: none, end: 40, culprit: :error_of(3), previous: 4 }
+  expect timed.runs[4] == Run { outcome: :skipped(:error_of(3)), end: 40, previous: 3 }
+  expect timed.runs[5] == Run { outcome: :skipped(:error_of(3)), end: 40, previous: 4 }
   expect timed.error(5) == "prices down" and timed.error(0) is none
   expect timed.chain(5) == [3, 4, 5]
 }
@@ -58,26 +58,27 @@ fn after_40(takes: Time, deadline: Time, error: Text? = none) -> Run {
 }
 
 test "a query may end at its deadline, and otherwise fails then" {
-  expect after_40(takes: 10, deadline: 50) == Run { start: 40, end: 50, culprit: none, previous: 0 }
-  expect after_40(takes: 0, deadline: 40) == Run { start: 40, end: 40, culprit: none, previous: 0 }
+  expect after_40(takes: 10, deadline: 50) == Run { outcome: :ended(40), end: 50, previous: 0 }
+  expect after_40(takes: 0, deadline: 40) == Run { outcome: :ended(40), end: 40, previous: 0 }
 
   deadline = each(40, 49)
-  expect after_40(10, deadline) == Run { start: 40, end: deadline, culprit: :deadline, previous: 0 }
+  expect after_40(10, deadline)
+    == Run { outcome: :failed(40, :deadline), end: deadline, previous: 0 }
 }
 
 test "a query that's still waiting at its deadline fails then, and never starts" {
   deadline = each(0, 39)
-  cut = Run { start: none, end: deadline, culprit: :deadline, previous: 0 }
+  cut = Run { outcome: :still_waiting, end: deadline, previous: 0 }
   expect after_40(each(0, Int.max_value()), deadline) == cut
   expect after_40(0, deadline, error: "down") == cut
 }
 
 test "a query that's skipped just at its deadline takes the other's failure" {
   expect after_40(takes: 10, deadline: 40, error: "down")
-    == Run { start: none, end: 40, culprit: :error_of(0), previous: 0 }
+    == Run { outcome: :skipped(:error_of(0)), end: 40, previous: 0 }
 }
 
 test "even the largest deadline cuts short a sum that would be too late" {
   expect after_40(takes: Int.max_value(), deadline: Int.max_value())
-    == Run { start: 40, end: Int.max_value(), culprit: :deadline, previous: 0 }
+    == Run { outcome: :failed(40, :deadline), end: Int.max_value(), previous: 0 }
 }

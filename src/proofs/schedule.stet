@@ -27,7 +27,7 @@ proof fn circle_never_runs(queries: [Query], circle: [QueryId], order: [QueryId]
 }
 
 spec fn has_real_culprit(run: Run, queries: [Query]) -> Bool {
-  if run.culprit is some(:error_of(id)) { id < queries.size and queries[id].error is not none }
+  if run.culprit() is some(:error_of(id)) { id < queries.size and queries[id].error is not none }
 }
 
 spec fn is_right(runs: Map<QueryId, Run>, queries: [Query], id: QueryId) -> Bool {
