@@ -5,19 +5,19 @@ import json
 import ./chunk { Chunk, Event, Time, chunks_for, mention_count, root_id }
 import ./fragment { Fragment, Id, Kind, Need, Shape }
 import ./outline { Content, Outline, added_by, is_content_sent, is_deferred, is_item_sent, is_sent }
-import ./plan { Entry, Plan, max_result_depth }
+import ./plan { TimedEntry, Plan, max_result_depth }
 import ./sending { are_parents_first, is_each_in_time_order }
 
 type Encoder { chunks: List<Chunk> = [], last_id: Id = root_id }
 
 // Returns the chunks in the order that they're sent.
-pub fn encode(original: json.Node, timing: Plan) -> List<Chunk> {
+pub fn encode(original: json.Node, plan: Plan) -> List<Chunk> {
   proved require is_result(original)
   claim sending.is_in_order(result)
-  claim planned(original, timing).is_sent_in(result)
+  claim planned(original, plan).is_sent_in(result)
 
   var encoder = Encoder {}
-  shell = encoder.cut_part(Spot { node: original, plan: timing, depth: 0 }, 0)
+  shell = encoder.cut_part(Spot { node: original, plan, depth: 0 }, 0)
   spec rest = encoder.since(Encoder {})
   var chunks = take encoder.chunks
   chunks.insert(0, Chunk { at: 0, id: root_id, event: :value(shell) })
@@ -46,8 +46,8 @@ fn Spot.section(self) -> Need? {
 }
 
 // The result as a tree, with the plan's entry for each part.
-pub spec fn planned(original: json.Node, timing: Plan) -> Outline {
-  Spot { node: original, plan: timing, depth: 0 }.outline(original.depth_left())
+pub spec fn planned(original: json.Node, plan: Plan) -> Outline {
+  Spot { node: original, plan, depth: 0 }.outline(original.depth_left())
 }
 
 // `room` is how many more levels the parser allowed.
@@ -62,7 +62,7 @@ spec fn Spot.outline(self, room: Int) -> Outline {
     else => :scalar(@node.json())
   }
 
-  Outline { entry: Entry { ..@plan.entry, section: @section() }, content }
+  Outline { entry: TimedEntry { ..@plan.entry, section: @section() }, content }
 }
 
 spec fn Spot.children(self, room: Int) -> [Outline] {

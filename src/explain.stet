@@ -1,26 +1,26 @@
 // Says what the report does, with the chain of queries behind each part that it names.
 import ./fragment { Id }
-import ./plan { Plan, Timing }
+import ./plan { Plan, ScheduledPlan }
 import ./report { printable }
 import ./response { Part, Source }
 import ./schedule { QueryId, Schedule }
 import ./timeline
 
-// `whole` is the whole stream that `timing` gave. Sections repeat their chains, which can be long,
-// so the text is passed on a line at a time.
-pub fn write<E>(whole: Part, timing: Timing, add: fn([u8]) fails E) {
+// `whole` is the whole stream that `scheduled` gave. Sections repeat their chains, which can be
+// long, so the text is passed on a line at a time.
+pub fn write<E>(whole: Part, scheduled: ScheduledPlan, add: fn([u8]) fails E) {
   var feeds = Feeds {}
-  feeds.gather(whole, timing.parts)
+  feeds.gather(whole, scheduled.plan)
   for section in timeline.sections(whole) {
     title = printable(report.title(section))
     if section.status is :usable(at, latest) {
       add("{title}: usable at {at} ms\n")
-      for reason in feeds.reasons(latest) { add(reason.line(timing.schedule)) }
+      for reason in feeds.reasons(latest) { add(reason.line(scheduled.schedule)) }
     }
 
     if section.loss is some(failure) {
       add("{title}: replaced at {failure.at} ms: {printable(failure.message)}\n")
-      for reason in feeds.reasons([failure.source]) { add(reason.line(timing.schedule)) }
+      for reason in feeds.reasons([failure.source]) { add(reason.line(scheduled.schedule)) }
     }
   }
 }
@@ -33,24 +33,24 @@ fn key(source: Source) -> (Id, Text) {
   (source.id, if source.place is :below(_, name) { name } else { "" })
 }
 
-fn Feeds.gather(edit self, part: Part, planned: Plan) {
+fn Feeds.gather(edit self, part: Part, plan: Plan) {
   match part {
     :scalar(_) | :missing(_) => {}
-    :failed(failure) => @note(failure.source, planned)
-    :section(_, _, inner) => @gather(inner, planned)
+    :failed(failure) => @note(failure.source, plan)
+    :section(_, _, inner) => @gather(inner, plan)
     :arrived(source, _, inner) => {
-      @note(source, planned)
-      @gather(inner, planned)
+      @note(source, plan)
+      @gather(inner, plan)
     }
     :group(shape, children) => for index, child in children {
-      @gather(child, planned.child(shape.child_name(index)))
+      @gather(child, plan.child(shape.child_name(index)))
     }
-    :streamed(_, _, items) => for index, item in items { @gather(item, planned.child("{index}")) }
+    :streamed(_, _, items) => for index, item in items { @gather(item, plan.child("{index}")) }
   }
 }
 
-fn Feeds.note(edit self, source: Source, planned: Plan) {
-  if planned.query is some(query) { @queries[key(source)] = query }
+fn Feeds.note(edit self, source: Source, plan: Plan) {
+  if plan.query is some(query) { @queries[key(source)] = query }
 }
 
 // A part, and how many more with the same query share its line.
@@ -75,10 +75,10 @@ fn Feeds.reasons(self, sources: [Source]) -> List<Reason> {
   reasons
 }
 
-fn Reason.line(self, timed: Schedule) -> Text {
+fn Reason.line(self, schedule: Schedule) -> Text {
   var line = "  "
   if @query is some(last) {
-    for id in timed.chain(last) { line.add("{link(timed, id)} > ") }
+    for id in schedule.chain(last) { line.add("{link(schedule, id)} > ") }
   }
 
   line.add(printable(report.part_name(@first)))
@@ -86,9 +86,9 @@ fn Reason.line(self, timed: Schedule) -> Text {
   line + "\n"
 }
 
-fn link(timed: Schedule, id: QueryId) -> Text {
-  name = timed.queries[id].name
-  run = timed.runs[id]
+fn link(schedule: Schedule, id: QueryId) -> Text {
+  name = schedule.queries[id].name
+  run = schedule.runs[id]
   match run.outcome {
     :ended(start) => "{name} {start}-{run.end}"
     :failed(start, _) => "{name} {start}-{run.end} failed"

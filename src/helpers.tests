@@ -8,7 +8,7 @@ import ./timeline { Section }
 // Returns the stream that `encode` would print.
 pub fn encoded(result_json: Str, plan_json: Str) -> Text {
   original = exact_json.parse(result_json, max_result_depth)
-  chunks = encoder.encode(original.root(), plan.read(plan_json, original.root()).parts)
+  chunks = encoder.encode(original.root(), plan.read(plan_json, original.root()).plan)
   chunks.map(next => next.line()).join("")
 }
 

@@ -9,7 +9,7 @@ import ./exact_json { Repeat }
 import ./explain
 import ./failures
 import ./json_refusals { given_twice }
-import ./plan { BadPlan, Timing }
+import ./plan { BadPlan, ScheduledPlan }
 import ./report
 import ./schedule { BadQuery }
 import ./stream { Point, Reading }
@@ -81,7 +81,7 @@ fn encode(result_file: cli.FileOrDash, plan_file: cli.File) {
 }
 
 // Returns the stream's lines, and the plan that they follow.
-fn encode_files(result_file: cli.FileOrDash, plan_file: cli.File) -> (List<Text>, Timing) {
+fn encode_files(result_file: cli.FileOrDash, plan_file: cli.File) -> (List<Text>, ScheduledPlan) {
   result_json = io.reader_or_stdin(result_file.path()).read_all()
   plan_json = io.reader(plan_file.path()).read_all()
   original = exact_json.parse(result_json, plan.max_result_depth) catch e {
@@ -91,7 +91,7 @@ fn encode_files(result_file: cli.FileOrDash, plan_file: cli.File) -> (List<Text>
     }
   }
 
-  timing = plan.read(plan_json, original.root()) catch e {
+  scheduled = plan.read(plan_json, original.root()) catch e {
     fail match e {
       BadPlan(bad) => refused("the plan: {json.quote(bad.pointer)} {bad.reason}")
       BadQuery(bad) => refused("the plan: query {json.quote(bad.name)} {bad.reason}")
@@ -100,11 +100,11 @@ fn encode_files(result_file: cli.FileOrDash, plan_file: cli.File) -> (List<Text>
     }
   }
 
-  lines = encoder.encode(original.root(), timing.parts).map(next => next.line()) catch e {
+  lines = encoder.encode(original.root(), scheduled.plan).map(next => next.line()) catch e {
     fail refused("the chunk for #{e.id} would be 1 GiB or more, which couldn't be read back")
   }
 
-  (lines, timing)
+  (lines, scheduled)
 }
 
 fn assemble(options: AssembleOptions) {
@@ -124,12 +124,12 @@ fn print_report(options: ReportOptions) {
 
 // Reads back the very stream that `encode` would print, so that it can't disagree with the report.
 fn print_explanation(result_file: cli.FileOrDash, plan_file: cli.File) {
-  (lines, timing) = encode_files(result_file, plan_file)
+  (lines, scheduled) = encode_files(result_file, plan_file)
   reading = stream.read(lines.join(""), Point {}) catch _ {
     panic("encode's stream can be read back")
   }
 
-  io.with_stdout(add => explain.write(reading.response, timing, add))
+  io.with_stdout(add => explain.write(reading.response, scheduled, add))
   check_outcome(reading)
 }
 

@@ -1,10 +1,10 @@
 // Defines the chunks that a result should be sent in, for the claims in encoder.stet.
 import ./chunk { Chunk, Time, chunks_for, root_id }
 import ./fragment { Fragment, Shape }
-import ./plan { Entry }
+import ./plan { TimedEntry }
 
 // A part of a result, with what the plan says of it.
-pub spec data Outline { entry: Entry, content: Content }
+pub spec data Outline { entry: TimedEntry, content: Content }
 pub spec type Content = scalar(Text) | group(Shape, List<Outline>)
 
 pub spec fn Outline.is_streamed(self) -> Bool {
@@ -54,7 +54,7 @@ pub spec fn is_deferred(part: Outline, stand_in: Fragment, at: Time, chunks: [Ch
 }
 
 // Takes off the section's mark that the entry calls for, and is none if that isn't there.
-pub spec fn unmarked(stand_in: Fragment, entry: Entry) -> Fragment? {
+pub spec fn unmarked(stand_in: Fragment, entry: TimedEntry) -> Fragment? {
   if entry.section is none { return stand_in }
   if stand_in is :section(need, inner) and entry.section == need { inner } else { none }
 }

@@ -128,10 +128,10 @@ test "deadlines that are all met leave the stream as it was" {
 }
 
 fn explained(result_json: Str, plan_json: Str) -> Text? {
-  timing = plan.read(plan_json, json.parse(result_json).root())
+  scheduled = plan.read(plan_json, json.parse(result_json).root())
   reading = stream.read(encoded(result_json, plan_json), Point {})
   var out = List<u8>()
-  explain.write(reading.response, timing, line => out.extend(line))
+  explain.write(reading.response, scheduled, line => out.extend(line))
   out.into_text()
 }
 

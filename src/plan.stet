@@ -9,13 +9,14 @@ import ./json_refusals { not_null }
 import ./place { Place }
 import ./pointers { Findings, Matches, Pointers }
 import ./queries { Queries }
-import ./schedule { QueryId, Schedule }
+import ./schedule { QueryId, Run, Schedule }
 
 // One level of a result can take three in a stream: a section, a $wait, and the list or object
 // itself. So this has to stay below a third of `chunk.max_stream_depth`.
 pub const max_result_depth = 1000
 
-pub data Entry {
+// A merged entry, with its defaults and its query's outcome filled in.
+pub data TimedEntry {
   ready: Time = 0,
   error: Text? = none,  // The part fails with this when it would have been ready.
   section: Need? = none,
@@ -23,24 +24,33 @@ pub data Entry {
 }
 
 pub type Plan {
-  pub readonly entry: Entry = Entry {},
+  pub readonly entry: TimedEntry = TimedEntry {},
   pub readonly query: QueryId? = none,  // Its time and its failure are already in `entry`.
   below: Map<Text, Plan> = Map(),       // The keys are escaped as in a pointer.
 }
 
 // All that a plan's file says.
-pub data Timing { parts: Plan, schedule: Schedule }
+pub data ScheduledPlan { plan: Plan, schedule: Schedule }
 
-// An entry as it was written, before its defaults and its query's outcome are filled in.
-data Fields {
+// An entry as the plan's file has it. A field that it leaves out is none.
+data WrittenEntry {
+  pointer: Str,
+  ready: Time?,
+  error: Text?,
+  section: Need?,
+  is_streamed: Bool?,
+  query: QueryId?,
+  has_reached: Bool = false,
+}
+
+// What the entries that reach one part say between them.
+data MergedEntry {
   ready: Time? = none,
   error: Text? = none,
   section: Need? = none,
   is_streamed: Bool? = none,
   query: QueryId? = none,
 }
-
-data Written { pointer: Str, fields: Fields, has_reached: Bool = false }
 
 pub data BadPlan { pointer: Text, reason: Text }
 
@@ -53,32 +63,32 @@ pub fn Plan.child(self, name: Str) -> read Plan {
 
 // Fails unless every entry suits a part of `original`, so that a misspelled one isn't ignored. But
 // an entry needn't reach a part if it's a `*` or `0` on an empty list that stops it.
-pub fn read(source: [u8], original: json.Node) -> Timing {
+pub fn read(source: [u8], original: json.Node) -> ScheduledPlan {
   document = exact_json.parse(source, max_result_depth)
   known = queries.read(document.root().at("queries"))
-  var entries = List<Written>(), tree = Pointers()
+  var entries = List<WrittenEntry>(), tree = Pointers()
   for member in document.root().entries() {
     pointer = member.name
     if pointer == "queries" { continue }
-    fields = read_fields(member, known)
+    entry = read_entry(member, known)
     steps = steps_of(pointer)
-    if pointer.is_empty() and fields.section is not none {
+    if pointer.is_empty() and entry.section is not none {
       fail BadPlan { pointer, reason: "is the whole response, which can't be marked as a section" }
     }
 
     tree.put(steps, entries.size)
-    entries.push(Written { pointer, fields })
+    entries.push(entry)
   }
 
   var found = Findings(tree)
-  parts = write_out(original, place.top(), tree.at_top(), known.schedule, edit entries, edit found)
+  plan = write_out(original, place.top(), tree.at_top(), known.schedule, edit entries, edit found)
   for entry in entries {
     if not entry.has_reached and not tree.stops_at_empty_list(steps_of(entry.pointer), found) {
       fail BadPlan { pointer: entry.pointer, reason: "isn't in the result" }
     }
   }
 
-  Timing { parts, schedule: known.schedule }
+  ScheduledPlan { plan, schedule: known.schedule }
 }
 
 // A step that's deeper than any result finds nothing, so those after it can't matter. Leaving them
@@ -89,11 +99,14 @@ fn steps_of(pointer: Str) -> List<Str> {
   steps[1..].first_items(max_result_depth + 1)
 }
 
-fn read_fields(member: json.Member, known: Queries) -> Fields {
+fn read_entry(member: json.Member, known: Queries) -> WrittenEntry {
+  from member
+
   node = member.value
   not_null(node).deny_unknown_names(["ready", "error", "section", "stream", "query"])
   section = node.at("section")
-  Fields {
+  WrittenEntry {
+    pointer: member.name,
     ready: node.at("ready").opt_int(min: 0),
     error: node.at("error").opt_text(),
     section: section.opt_text().map(word => {
@@ -110,15 +123,14 @@ fn read_fields(member: json.Member, known: Queries) -> Fields {
 }
 
 // Takes each field from the first entry that gives it.
-fn merge(entries: [read Written]) -> Fields {
+fn merge(entries: [read WrittenEntry]) -> MergedEntry {
   claim result == first_given(entries)
 
-  var merged = Fields {}
-  for index, written in entries {
+  var merged = MergedEntry {}
+  for index, weaker in entries {
     invariant merged == first_given(entries[..index])
 
-    weaker = written.fields
-    merged = Fields {
+    merged = MergedEntry {
       ready: merged.ready else weaker.ready,
       error: merged.error else weaker.error,
       section: merged.section else weaker.section,
@@ -130,29 +142,29 @@ fn merge(entries: [read Written]) -> Fields {
   merged
 }
 
-spec fn first_given(entries: [read Written]) -> Fields {
-  Fields {
-    ready: entries.filter_map(written => written.fields.ready).first(),
-    error: entries.filter_map(written => written.fields.error).first(),
-    section: entries.filter_map(written => written.fields.section).first(),
-    is_streamed: entries.filter_map(written => written.fields.is_streamed).first(),
-    query: entries.filter_map(written => written.fields.query).first(),
+spec fn first_given(entries: [read WrittenEntry]) -> MergedEntry {
+  MergedEntry {
+    ready: entries.filter_map(written => written.ready).first(),
+    error: entries.filter_map(written => written.error).first(),
+    section: entries.filter_map(written => written.section).first(),
+    is_streamed: entries.filter_map(written => written.is_streamed).first(),
+    query: entries.filter_map(written => written.query).first(),
   }
 }
 
 // Writes the entry out with a plain time and error. Returns none if the time is too late.
-fn Fields.entry(self, timed: Schedule) -> Entry? {
+fn MergedEntry.timed(self, schedule: Schedule) -> TimedEntry? {
   claim if result is some(entry) {
     entry.section == @section and entry.is_streamed == (@is_streamed == true)
   }
 
   claim if result is some(entry) {
-    entry.ready == @plain_time(timed) and entry.error == @plain_error(timed)
+    entry.ready == @plain_time(schedule) and entry.error == @plain_error(schedule)
   } else {
-    @plain_time(timed) > Int.max_value()
+    @plain_time(schedule) > Int.max_value()
   }
 
-  own = Entry {
+  own = TimedEntry {
     ready: @ready else 0,
     error: @error,
     section: @section,
@@ -160,25 +172,25 @@ fn Fields.entry(self, timed: Schedule) -> Entry? {
   }
 
   id = @query else return own
-  end = timed.runs[id].end
-  if timed.error(id) is some(error) { return Entry { ..own, ready: end, error } }
-  Entry { ..own, ready: try end.checked_add(own.ready) }
+  end = schedule.runs[id].end
+  if schedule.error(id) is some(error) { return TimedEntry { ..own, ready: end, error } }
+  TimedEntry { ..own, ready: try end.checked_add(own.ready) }
 }
 
-spec fn Fields.plain_time(self, timed: Schedule) -> Int {
-  run = @run(timed) else return @ready else 0
+spec fn MergedEntry.plain_time(self, schedule: Schedule) -> Int {
+  run = @run(schedule) else return @ready else 0
   if run.culprit() is none { run.end + (@ready else 0) } else { run.end }
 }
 
-spec fn Fields.plain_error(self, timed: Schedule) -> Text? {
-  culprit = @run(timed)?.culprit() else return @error
+spec fn MergedEntry.plain_error(self, schedule: Schedule) -> Text? {
+  culprit = @run(schedule)?.culprit() else return @error
   match culprit {
-    :error_of(failed) => timed.queries[failed].error
+    :error_of(failed) => schedule.queries[failed].error
     :deadline => "deadline passed"
   }
 }
 
-spec fn Fields.run(self, timed: Schedule) -> schedule.Run? { timed.runs.get(try @query) }
+spec fn MergedEntry.run(self, schedule: Schedule) -> Run? { schedule.runs.get(try @query) }
 
 // Returns the plan for one part and all that's in it, and notes the entries and the steps that
 // reach those.
@@ -186,21 +198,21 @@ fn write_out(
   node: json.Node,
   here: Frozen<Place>,
   matches: Matches,
-  timed: Schedule,
-  edit entries: List<Written>,
+  schedule: Schedule,
+  edit entries: List<WrittenEntry>,
   edit found: Findings,
 ) -> Plan {
   found.note(matches, is_empty_list: node.as_list() is some(items) and items.first() is none)
   numbers = matches.numbers()
   for number in numbers { entries[number].has_reached = true }
-  var reaching = List<read Written>()
+  var reaching = List<read WrittenEntry>()
   for number in numbers { reaching.push(entries[number]) }
-  var plan = plan_part(node, here, reaching, timed)
+  var plan = plan_part(node, here, reaching, schedule)
   if not matches.go_deeper() { return plan }
 
   each_child(node, matches, (name, child, inner) => {
     if inner.is_empty() { return }
-    inside = write_out(child, place.below(here, name), inner, timed, edit entries, edit found)
+    inside = write_out(child, place.below(here, name), inner, schedule, edit entries, edit found)
 
     // Nothing inside a failing part is sent, and a star could put a long error on every item there.
     if plan.entry.error is none { plan.below[place.pointer_step(name)] = inside }
@@ -213,8 +225,8 @@ fn write_out(
 fn plan_part(
   node: json.Node,
   here: Frozen<Place>,
-  reaching: [read Written],
-  timed: Schedule,
+  reaching: [read WrittenEntry],
+  schedule: Schedule,
 ) -> Plan {
   merged = merge(reaching)
   if merged.is_streamed == true and node.as_list() is none {
@@ -226,7 +238,7 @@ fn plan_part(
     )
   }
 
-  entry = merged.entry(timed) else fail unsuited(
+  entry = merged.timed(schedule) else fail unsuited(
     reaching,
     own => own.ready is not none,
     here,
@@ -237,13 +249,13 @@ fn plan_part(
 
 // Names the entry that won the field at fault, and the part too if a star led to it.
 fn unsuited(
-  reaching: [read Written],
-  has_field: fn(Fields) -> Bool,
+  reaching: [read WrittenEntry],
+  has_field: fn(WrittenEntry) -> Bool,
   here: Frozen<Place>,
   reason: Str,
 ) -> BadPlan {
-  winner = reaching.first_where(written => has_field(written.fields))
-    else panic("a default suits every part")
+  winner =
+    reaching.first_where(written => has_field(written)) else panic("a default suits every part")
   if winner.pointer == here.pointer() { return BadPlan { pointer: winner.pointer, reason } }
   BadPlan {
     pointer: winner.pointer,

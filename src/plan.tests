@@ -3,7 +3,7 @@ const object = `{"a/b":{"~":1},"feed":[1,2],"":null}`
 const mixed_list = `[{"a":1},{"*":2},[3,4],5,[]]`
 
 fn plan_for(result_json: Str, plan_json: Str) -> Plan {
-  read(plan_json, exact_json.parse(result_json, max_result_depth).root()).parts
+  read(plan_json, exact_json.parse(result_json, max_result_depth).root()).plan
 }
 
 test "a pointer finds its part" {
@@ -12,13 +12,13 @@ test "a pointer finds its part" {
     `{"":{"ready":1},"/":{"ready":2},"/a~1b/~0":{"ready":3,"error":"x"},`
       + `"/feed/1":{"section":"optional"},"/feed":{"stream":true}}`,
   )
-  expect plan.entry == Entry { ready: 1 }
-  expect plan.child("").entry == Entry { ready: 2 }
-  expect plan.child("a/b").entry == Entry {}
-  expect plan.child("a/b").child("~").entry == Entry { ready: 3, error: "x" }
-  expect plan.child("feed").entry == Entry { is_streamed: true }
-  expect plan.child("feed").child("0").entry == Entry {}
-  expect plan.child("feed").child("1").entry == Entry { section: :optional }
+  expect plan.entry == TimedEntry { ready: 1 }
+  expect plan.child("").entry == TimedEntry { ready: 2 }
+  expect plan.child("a/b").entry == TimedEntry {}
+  expect plan.child("a/b").child("~").entry == TimedEntry { ready: 3, error: "x" }
+  expect plan.child("feed").entry == TimedEntry { is_streamed: true }
+  expect plan.child("feed").child("0").entry == TimedEntry {}
+  expect plan.child("feed").child("1").entry == TimedEntry { section: :optional }
 }
 
 test "a pointer to nothing is refused" {
@@ -67,14 +67,14 @@ fn with_queries(entries: Str) -> Plan {
 }
 
 test "a part's time counts from its query's end" {
-  expect with_queries(`"":{"query":"up"}`).entry == Entry { ready: 40 }
+  expect with_queries(`"":{"query":"up"}`).entry == TimedEntry { ready: 40 }
   expect with_queries(`"":{"query":"up","ready":2,"error":"own"}`).entry
-    == Entry { ready: 42, error: "own" }
+    == TimedEntry { ready: 42, error: "own" }
 }
 
 test "a part fails with its query, whatever its own time and error" {
   expect with_queries(`"":{"query":"down","ready":9223372036854775807,"error":"own"}`).entry
-    == Entry { ready: 70, error: "no" }
+    == TimedEntry { ready: 70, error: "no" }
 }
 
 test "a part may be ready at the largest time, and no later" {
@@ -95,10 +95,10 @@ test "an entry's query has to exist" {
 
 test "a star passes over the items that lack the rest of its pointer" {
   plan = plan_for(mixed_list, `{"/*/a":{"ready":1},"/*/*":{"ready":2}}`)
-  expect plan.child("0").child("a").entry == Entry { ready: 1 }
-  expect plan.child("1").child("*").entry == Entry { ready: 2 }
-  expect plan.child("2").child(each("0", "1")).entry == Entry { ready: 2 }
-  expect plan.child("3").entry == Entry {}
+  expect plan.child("0").child("a").entry == TimedEntry { ready: 1 }
+  expect plan.child("1").child("*").entry == TimedEntry { ready: 2 }
+  expect plan.child("2").child(each("0", "1")).entry == TimedEntry { ready: 2 }
+  expect plan.child("3").entry == TimedEntry {}
 }
 
 test "0 and false win a merge, and null doesn't" {
@@ -107,8 +107,8 @@ test "0 and false win a merge, and null doesn't" {
     `{"/2/*":{"ready":9,"stream":true,"error":"x"},"/2/0":{"ready":0,"stream":false},`
       + `"/2/1":{"ready":null,"error":null,"stream":false}}`,
   )
-  expect plan.child("2").child("0").entry == Entry { ready: 0, error: "x" }
-  expect plan.child("2").child("1").entry == Entry { ready: 9, error: "x" }
+  expect plan.child("2").child("0").entry == TimedEntry { ready: 0, error: "x" }
+  expect plan.child("2").child("1").entry == TimedEntry { ready: 9, error: "x" }
 }
 
 test "an entry that reaches no part is refused by its whole pointer" {
@@ -127,7 +127,7 @@ test "an entry is accepted if a star or 0 on an empty list is the first step to 
     mixed_list,
     `{"` + pointer + `":{"ready":5,"error":"x","stream":true,"section":"optional"}}`,
   )
-  expect plan.entry == Entry {} and plan.child("4").entry == Entry {}
+  expect plan.entry == TimedEntry {} and plan.child("4").entry == TimedEntry {}
 }
 
 test "an empty list excuses no other step" {

@@ -10,29 +10,29 @@ import ./failures
 import ./fragment { Fragment, Id, Kind }
 import ./outline { Outline, added_by, is_content_sent, is_sent, unmarked }
 import ./place { Place }
-import ./plan { Entry, Plan, max_result_depth }
+import ./plan { TimedEntry, Plan, max_result_depth }
 import ./response { Part, is_joined }
 import ./sending
 
 // A reader accepts each chunk that `encode` writes, after those before it.
-pub proof fn every_chunk_is_accepted(original: json.Node, timing: Plan, received: Assembly) {
-  spec sent = encoder.encode(original, timing)
+pub proof fn every_chunk_is_accepted(original: json.Node, plan: Plan, received: Assembly) {
+  spec sent = encoder.encode(original, plan)
 
   require is_result(original)
   require received.history.is_prefix_of(sent) and received.history.size < sent.size
 
   claim received.allows(sent[received.history.size])
 
-  stream_is_complete(encoder.planned(original, timing), original.depth_left(), sent)
+  stream_is_complete(encoder.planned(original, plan), original.depth_left(), sent)
   next_is_allowed(received, sent)
 }
 
 // Together, those chunks settle every placeholder.
-pub proof fn every_placeholder_is_settled(original: json.Node, timing: Plan, received: Assembly) {
-  require is_result(original), received.history == encoder.encode(original, timing)
+pub proof fn every_placeholder_is_settled(original: json.Node, plan: Plan, received: Assembly) {
+  require is_result(original), received.history == encoder.encode(original, plan)
   claim received.open_count() == 0
 
-  stream_is_complete(encoder.planned(original, timing), original.depth_left(), received.history)
+  stream_is_complete(encoder.planned(original, plan), original.depth_left(), received.history)
   prove every id, slot in received.slots { slot.is_settled() } by {
     slot_is_complete(received, received.history, id)
   }
@@ -42,12 +42,12 @@ pub proof fn every_placeholder_is_settled(original: json.Node, timing: Plan, rec
 // is left with an open placeholder. So such a stream is refused, or else known to be cut short.
 pub proof fn lost_or_repeated_chunk_is_noticed(
   original: json.Node,
-  timing: Plan,
+  plan: Plan,
   received: Assembly,
   index: Int,
   gap: Int,
 ) {
-  spec sent = encoder.encode(original, timing)
+  spec sent = encoder.encode(original, plan)
 
   require is_result(original), 0 <= index < sent.size, 0 <= gap <= sent.size
   require received.history == sent[..index] + sent[index + 1..]
@@ -55,7 +55,7 @@ pub proof fn lost_or_repeated_chunk_is_noticed(
 
   claim received.open_count() > 0
 
-  stream_is_complete(encoder.planned(original, timing), original.depth_left(), sent)
+  stream_is_complete(encoder.planned(original, plan), original.depth_left(), sent)
   if received.history == sent[..index] + sent[index + 1..] {
     loss_changes_count(received, sent, index)
   } else {
@@ -68,13 +68,13 @@ pub proof fn lost_or_repeated_chunk_is_noticed(
 // Whether `whole` is what `join` gives once all of the result's chunks have been accepted.
 pub spec fn is_round_trip(
   original: json.Node,
-  timing: Plan,
+  plan: Plan,
   received: Assembly,
   whole: Part,
 ) -> Bool {
   is_result(original)
-    and encoder.encode(original, timing) returns _
-    and received.history == encoder.encode(original, timing)
+    and encoder.encode(original, plan) returns _
+    and received.history == encoder.encode(original, plan)
     and response.is_whole(received, whole)
 }
 
@@ -82,34 +82,29 @@ pub spec fn is_round_trip(
 // place.
 pub proof fn response_follows_the_plan(
   original: json.Node,
-  timing: Plan,
+  plan: Plan,
   received: Assembly,
   whole: Part,
 ) {
-  require is_round_trip(original, timing, received, whole)
-  claim is_delivered(encoder.planned(original, timing), whole, 0)
+  require is_round_trip(original, plan, received, whole)
+  claim is_delivered(encoder.planned(original, plan), whole, 0)
 
   prove every id, _ in received.slots { has_one_kind(received, id) } by {
     slot_has_one_kind(received, id)
   }
 
-  whole_is_rebuilt(received, encoder.planned(original, timing), whole)
+  whole_is_rebuilt(received, encoder.planned(original, plan), whole)
 }
 
 // With no failures, the JSON that `assemble` prints is the result's, whatever else the plan says.
-pub proof fn original_comes_back(
-  original: json.Node,
-  timing: Plan,
-  received: Assembly,
-  whole: Part,
-) {
-  spec planned = encoder.planned(original, timing)
+pub proof fn original_comes_back(original: json.Node, plan: Plan, received: Assembly, whole: Part) {
+  spec planned = encoder.planned(original, plan)
 
-  require is_round_trip(original, timing, received, whole), not planned.has_failure()
+  require is_round_trip(original, plan, received, whole), not planned.has_failure()
 
   claim if failures.apply(whole).json() returns printed { printed == planned.text() }
 
-  response_follows_the_plan(original, timing, received, whole)
+  response_follows_the_plan(original, plan, received, whole)
   if whole is :arrived(_, _, content) { part_is_exact(planned, content, 0) }
 }
 
@@ -117,18 +112,18 @@ pub proof fn original_comes_back(
 // each list or object around it.
 pub proof fn every_part_is_on_time(
   original: json.Node,
-  timing: Plan,
+  plan: Plan,
   received: Assembly,
   whole: Part,
   path: [Int],
   time: Time,
 ) {
-  require is_round_trip(original, timing, received, whole)
+  require is_round_trip(original, plan, received, whole)
 
-  spec planned = encoder.planned(original, timing)
+  spec planned = encoder.planned(original, plan)
   claim has_come_by(whole, path, time) == can_go_by(planned, path, time)
 
-  response_follows_the_plan(original, timing, received, whole)
+  response_follows_the_plan(original, plan, received, whole)
   if whole is :arrived(_, _, content) { part_is_on_time(planned, content, 0, path, time) }
 }
 
@@ -204,7 +199,7 @@ pub spec fn is_content_rebuilt(planned: Outline, part: Part, now: Time) -> Bool 
 }
 
 // Takes off the section's mark that the entry calls for, and is none if that isn't there.
-pub spec fn without_mark(part: Part, entry: Entry) -> Part? {
+pub spec fn without_mark(part: Part, entry: TimedEntry) -> Part? {
   if entry.section is none { return part }
   if part is :section(need, _, inner) and entry.section == need { inner } else { none }
 }

@@ -1,21 +1,21 @@
 test "a query starts when the last that it waits for has ended, in any order" {
-  timed = Schedule([
+  schedule = Schedule([
     Query { name: "page", after: [3, 2, 1], takes: 5 },
     Query { name: "posts", after: [3], takes: 20 },
     Query { name: "ads", takes: 60 },
     Query { name: "auth", takes: 40 },
   ])
-  expect timed.runs == [
+  expect schedule.runs == [
     Run { outcome: :ended(60), end: 65, previous: 2 },
     Run { outcome: :ended(40), end: 60, previous: 3 },
     Run { outcome: :ended(0), end: 60, previous: none },
     Run { outcome: :ended(0), end: 40, previous: none },
   ]
-  expect timed.chain(0) == [2, 0] and timed.chain(3) == [3]
+  expect schedule.chain(0) == [2, 0] and schedule.chain(3) == [3]
 }
 
 test "a skipped query takes the earliest failure, and the first listed on a tie" {
-  timed = Schedule([
+  schedule = Schedule([
     Query { name: "slow", takes: 500 },
     Query { name: "stock", takes: 90, error: "stock down" },
     Query { name: "tax", takes: 40, error: "tax down" },
@@ -23,10 +23,10 @@ test "a skipped query takes the earliest failure, and the first listed on a tie"
     Query { name: "sum", after: [0, 1, 3, 2], takes: 5, error: "its own" },
     Query { name: "total", after: [4], takes: Int.max_value() },
   ])
-  expect timed.runs[4] == Run { outcome: :skipped(:error_of(3)), end: 40, previous: 3 }
-  expect timed.runs[5] == Run { outcome: :skipped(:error_of(3)), end: 40, previous: 4 }
-  expect timed.error(5) == "prices down" and timed.error(0) is none
-  expect timed.chain(5) == [3, 4, 5]
+  expect schedule.runs[4] == Run { outcome: :skipped(:error_of(3)), end: 40, previous: 3 }
+  expect schedule.runs[5] == Run { outcome: :skipped(:error_of(3)), end: 40, previous: 4 }
+  expect schedule.error(5) == "prices down" and schedule.error(0) is none
+  expect schedule.chain(5) == [3, 4, 5]
 }
 
 test "a circle is refused and spelled out, even if a failure would have skipped it" {
