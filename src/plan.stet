@@ -26,7 +26,7 @@ pub data TimedEntry {
 pub type Plan {
   pub readonly entry: TimedEntry = TimedEntry {},
   pub readonly query: QueryId? = none,  // Its time and its failure are already in `entry`.
-  below: Map<Text, Plan> = Map(),       // The keys are escaped as in a pointer.
+  below: Map<Text, Plan> = Map(),       // The keys are members' names and items' indexes.
 }
 
 // All that a plan's file says.
@@ -40,7 +40,6 @@ data WrittenEntry {
   section: Need?,
   is_streamed: Bool?,
   query: QueryId?,
-  has_reached: Bool = false,
 }
 
 // What the entries that reach one part say between them.
@@ -58,7 +57,7 @@ const unplanned = Plan {}
 
 pub fn Plan.child(self, name: Str) -> read Plan {
   if @below.is_empty() { return unplanned }
-  @below.get(place.pointer_step(name)) else unplanned
+  @below.get(name) else unplanned
 }
 
 // Fails unless every entry suits a part of `original`, so that a misspelled one isn't ignored. But
@@ -81,11 +80,9 @@ pub fn read(source: [u8], original: json.Node) -> ScheduledPlan {
   }
 
   var found = Findings(tree)
-  plan = write_out(original, place.top(), tree.at_top(), known.schedule, edit entries, edit found)
-  for entry in entries {
-    if not entry.has_reached and not tree.stops_at_empty_list(steps_of(entry.pointer), found) {
-      fail BadPlan { pointer: entry.pointer, reason: "isn't in the result" }
-    }
+  plan = write_out(original, place.top(), tree.at_top(), entries, known.schedule, edit found)
+  if tree.first_stray(found) is some(number) {
+    fail BadPlan { pointer: entries[number].pointer, reason: "isn't in the result" }
   }
 
   ScheduledPlan { plan, schedule: known.schedule }
@@ -192,30 +189,25 @@ spec fn MergedEntry.plain_error(self, schedule: Schedule) -> Text? {
 
 spec fn MergedEntry.run(self, schedule: Schedule) -> Run? { schedule.runs.get(try @query) }
 
-// Returns the plan for one part and all that's in it, and notes the entries and the steps that
-// reach those.
+// Returns the plan for one part and all that's in it. It tells `found` of each part on the way,
+// since a second walk would have to match every pointer again.
 fn write_out(
   node: json.Node,
   here: Frozen<Place>,
   matches: Matches,
+  entries: [WrittenEntry],
   schedule: Schedule,
-  edit entries: List<WrittenEntry>,
   edit found: Findings,
 ) -> Plan {
-  found.note(matches, is_empty_list: node.as_list() is some(items) and items.first() is none)
-  numbers = matches.numbers()
-  for number in numbers { entries[number].has_reached = true }
+  found.note(matches, node)
   var reaching = List<read WrittenEntry>()
-  for number in numbers { reaching.push(entries[number]) }
+  for number in matches.numbers() { reaching.push(entries[number]) }
   var plan = plan_part(node, here, reaching, schedule)
-  if not matches.go_deeper() { return plan }
-
-  each_child(node, matches, (name, child, inner) => {
-    if inner.is_empty() { return }
-    inside = write_out(child, place.below(here, name), inner, schedule, edit entries, edit found)
+  matches.each_child(node, (name, child, inner) => {
+    inside = write_out(child, place.below(here, name), inner, entries, schedule, edit found)
 
     // Nothing inside a failing part is sent, and a star could put a long error on every item there.
-    if plan.entry.error is none { plan.below[place.pointer_step(name)] = inside }
+    if plan.entry.error is none { plan.below[name] = inside }
   })
 
   plan
@@ -260,15 +252,5 @@ fn unsuited(
   BadPlan {
     pointer: winner.pointer,
     reason: "reaches {json.quote(here.pointer())}, which {reason}",
-  }
-}
-
-fn each_child<E>(node: json.Node, matches: Matches, visit: fn(Str, json.Node, Matches) fails E) {
-  match node.value() {
-    :list(items) => for index, item in items { visit("{index}", item, matches.at_item(index)) }
-    :object(members) => for member in members {
-      visit(member.name, member.value, matches.at_member(member.name))
-    }
-    else => {}
   }
 }

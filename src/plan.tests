@@ -121,6 +121,13 @@ test "an entry that reaches no part is refused by its whole pointer" {
   expect plan_for(mixed_list, `{"/*/b/c":{}}`) fails BadPlan { pointer: "/*/b/c", .. }
 }
 
+test "of several entries that reach no part, the first in the plan is named" {
+  expect plan_for(mixed_list, `{"/0/a":{},"/4/*":{},"/9/x":{},"/0/b":{},"/9":{}}`) fails BadPlan {
+    pointer: "/9/x",
+    ..,
+  }
+}
+
 test "an entry is accepted if a star or 0 on an empty list is the first step to find nothing" {
   pointer = each("/4/*", "/4/0", "/4/0/*", "/4/0/1", "/4/*/a/0/*", "/4/*" + "/a".repeat(100_000))
   plan = plan_for(

@@ -1,11 +1,18 @@
 // Finds which of a plan's pointers reach each part of a result. On a list, `*` is every item.
+part strays
+
+import json
 import ./place
 
 // A tree of the pointers' steps, which are still escaped. `size` counts its branches.
 pub type Pointers { top: Branch = Branch { id: 0 }, size: Size = 1 }
 
-// `number` is the pointer that ends here.
-type Branch { id: Size, number: Size? = none, below: Map<Text, Branch> = Map() }
+type Branch {
+  id: Size,
+  first_through: Size = 0,  // the first pointer that was put in with this step
+  number: Size? = none,     // the pointer that ends here
+  below: Map<Text, Branch> = Map(),
+}
 
 pub fn Pointers.new() -> Pointers { Pointers {} }
 
@@ -13,7 +20,7 @@ pub fn Pointers.put(edit self, steps: [Str], number: Size) { @top.put(steps, num
 
 fn Branch.put(edit self, steps: [Str], number: Size, edit next_id: Size) {
   if steps.first() is some(step) {
-    edit next = @below.get_or_insert(step, Branch { id: next_id })
+    edit next = @below.get_or_insert(step, Branch { id: next_id, first_through: number })
     if next.id == next_id { next_id += 1 }
     next.put(steps[1..], number, edit next_id)
   } else {
@@ -50,36 +57,21 @@ fn Matches.follow(self, steps: [Str]) -> Matches {
 
 pub fn Matches.is_empty(self) -> Bool { @branches.is_empty() }
 
-pub fn Matches.go_deeper(self) -> Bool { @branches.any(branch => not branch.below.is_empty()) }
-
-// Returns the numbers of the pointers that end at this part, with the one that wins first.
-pub fn Matches.numbers(self) -> List<Size> { @branches.filter_map(branch => branch.number) }
-
-// What each branch of one tree has led to, anywhere in a result.
-pub type Findings { by_branch: List<Finding> }
-
-data Finding { has_part: Bool = false, has_empty_list: Bool = false }
-
-pub fn Findings.new(tree: Pointers) -> Findings {
-  Findings { by_branch: List.filled(tree.size, Finding {}) }
-}
-
-pub fn Findings.note(edit self, matches: Matches, is_empty_list: Bool) {
-  for branch in matches.branches {
-    edit finding = @by_branch[branch.id]
-    finding.has_part = true
-    if is_empty_list { finding.has_empty_list = true }
+// Visits the items or members of `node` that a pointer leads to, each with its own matches.
+pub fn Matches.each_child<E>(self, node: json.Node, visit: fn(Str, json.Node, Matches) fails E) {
+  if @branches.all(branch => branch.below.is_empty()) { return }
+  match node.value() {
+    :list(items) => for index, item in items {
+      inner = @at_item(index)
+      if not inner.is_empty() { visit("{index}", item, inner) }
+    }
+    :object(members) => for member in members {
+      inner = @at_member(member.name)
+      if not inner.is_empty() { visit(member.name, member.value, inner) }
+    }
+    else => {}
   }
 }
 
-// Whether a pointer's first step to find nothing anywhere is a `*` or `0` that met an empty list.
-pub fn Pointers.stops_at_empty_list(self, steps: [Str], found: Findings) -> Bool {
-  @top.stops_at_empty_list(steps, found)
-}
-
-fn Branch.stops_at_empty_list(self, steps: [Str], found: Findings) -> Bool {
-  step = steps.first() else return false
-  next = @below.get(step) else panic("the pointer was put in the tree")
-  if found.by_branch[next.id].has_part { return next.stops_at_empty_list(steps[1..], found) }
-  step is "*" | "0" and found.by_branch[@id].has_empty_list
-}
+// Returns the numbers of the pointers that end at this part, with the one that wins first.
+pub fn Matches.numbers(self) -> List<Size> { @branches.filter_map(branch => branch.number) }
