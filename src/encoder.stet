@@ -5,8 +5,9 @@ import json
 import ./chunk { Chunk, Event, Time, chunks_for, mention_count, root_id }
 import ./fragment { Fragment, Id, Kind, Need, Shape }
 import ./outline { Content, Outline, added_by, is_content_sent, is_deferred, is_item_sent, is_sent }
-import ./plan { TimedEntry, Plan, max_result_depth }
+import ./plan { Plan, max_result_depth }
 import ./sending { are_parents_first, is_each_in_time_order }
+import ./timing { TimedEntry }
 
 type Encoder { chunks: List<Chunk> = [], last_id: Id = root_id }
 

@@ -5,11 +5,12 @@ import json
 import system
 import ./chunk { Time }
 import ./encoder
+import ./entries { BadPlan }
 import ./exact_json { Repeat }
 import ./explain
 import ./failures
 import ./json_refusals { given_twice }
-import ./plan { BadPlan, ScheduledPlan }
+import ./plan { ScheduledPlan }
 import ./report
 import ./schedule { BadQuery }
 import ./stream { Point, Reading }

@@ -1,7 +1,7 @@
 // Defines the chunks that a result should be sent in, for the claims in encoder.stet.
 import ./chunk { Chunk, Time, chunks_for, root_id }
 import ./fragment { Fragment, Shape }
-import ./plan { TimedEntry }
+import ./timing { TimedEntry }
 
 // A part of a result, with what the plan says of it.
 pub spec data Outline { entry: TimedEntry, content: Content }

@@ -1,10 +1,11 @@
 // Encodes random pages, reads their streams back, and compares what comes out with the model.
 import json
+import ./entries { BadPlan }
 import ./explain
 import ./failures
 import ./helpers { encoded }
 import ./page_model { Page, Verdict }
-import ./plan { BadPlan }
+import ./plan
 import ./plan_model { Draft }
 import ./stream { BadLine, Point }
 import ./timeline

@@ -10,9 +10,10 @@ import ./failures
 import ./fragment { Fragment, Id, Kind }
 import ./outline { Outline, added_by, is_content_sent, is_sent, unmarked }
 import ./place { Place }
-import ./plan { TimedEntry, Plan, max_result_depth }
+import ./plan { Plan, max_result_depth }
 import ./response { Part, is_joined }
 import ./sending
+import ./timing { TimedEntry }
 
 // A reader accepts each chunk that `encode` writes, after those before it.
 pub proof fn every_chunk_is_accepted(original: json.Node, plan: Plan, received: Assembly) {
