@@ -68,6 +68,7 @@ The member `queries` says how long each query takes, and what it waits for. This
         "banner": {"after": ["bids"], "takes": 10}
       },
       "/header/user": {"query": "auth"},
+      "/feed": {"query": "posts"},
       "/feed/*": {"query": "posts"},
       "/sidebar/trending": {"ready": 120},
       "/sidebar/ads": {"section": "optional"},
@@ -80,7 +81,7 @@ The member `queries` says how long each query takes, and what it waits for. This
 - If any in its `after` fails, it's skipped: it fails at the earliest such failure's time, with that message. On a tie, the first in `after` counts.
 - An unknown query, a name twice in one `after` and a circle of queries are refused, even if no part uses them.
 
-Name a feed's query on `/feed` itself too, as in `"/feed": {"query": "posts"}`, and not just on `/feed/*` as above. A server can't know how many items there are until that query ends, but a star only times the items. With the star alone, a feed that's empty, or whose items are all optional, is "usable at 0 ms", and an empty one hides that its query failed.
+Name a feed's query on `/feed` itself too, as the example does, and not just on `/feed/*`. A server can't know how many items there are until that query ends, but a star only times the items. With the star alone, a feed that's empty, or whose items are all optional, is "usable at 0 ms", and an empty one hides that its query failed.
 
 ### Deadlines
 A query may have a deadline, in whole milliseconds after the request, 0 or more. `null` means none, and a part can't have one.
@@ -96,17 +97,17 @@ A query may have a deadline, in whole milliseconds after the request, 0 or more.
 
     $ tmp/deferred explain examples/home.json examples/home.queries.json
     whole response: usable at 240 ms
-      auth 0-40 > posts 40-240 > /feed/0 and 2 more
+      auth 0-40 > posts 40-240 > /feed
     /header: usable at 40 ms
       auth 0-40 > /header/user
     /feed: usable at 240 ms
-      auth 0-40 > posts 40-240 > /feed/0 and 2 more
+      auth 0-40 > posts 40-240 > /feed
     /sidebar: usable at 120 ms
       /sidebar/trending
     /sidebar/ads (optional): replaced at 90 ms: timed out
       auth 0-40 > bids 40-90 failed > banner skipped > /sidebar/ads/banner
 
-Before each query stands the one in its `after` that ended last (the first listed, on a tie), or, if it was skipped, the one whose failure it took. Under one status, parts with the same query share a line.
+Before each query stands the one in its `after` that ended last (the first listed, on a tie), or, if it was skipped, the one whose failure it took. Under one status, parts with the same query share a line, as in `/feed/0 and 2 more`.
 
 A query that its deadline cut short is shown as in `auth 0-40 > bids 40-300 failed > /ads`. One that was still waiting has no start, as in `auth 0-500 > bids failed at 300 > /ads`. Before it stands the one in its `after` that ends or fails last (the first listed, on a tie), with its real times, though they pass the deadline.
 

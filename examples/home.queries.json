@@ -6,6 +6,7 @@
     "banner": {"after": ["bids"], "takes": 10}
   },
   "/header/user": {"query": "auth"},
+  "/feed": {"query": "posts"},
   "/feed/*": {"query": "posts"},
   "/sidebar/trending": {"ready": 120},
   "/sidebar/ads": {"section": "optional"},

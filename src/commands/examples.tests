@@ -40,6 +40,41 @@ test "explain traces the example page's waits" with scenarios {
     write_file("plan", home_queries)
     expected = """
       whole response: usable at 240 ms
+        auth 0-40 > posts 40-240 > /feed
+      /header: usable at 40 ms
+        auth 0-40 > /header/user
+      /feed: usable at 240 ms
+        auth 0-40 > posts 40-240 > /feed
+      /sidebar: usable at 120 ms
+        /sidebar/trending
+      /sidebar/ads (optional): replaced at 90 ms: timed out
+        auth 0-40 > bids 40-90 failed > banner skipped > /sidebar/ads/banner
+      """
+    expect run_command("explain home plan") == printed(expected)
+  })
+}
+
+test "a query that's named only on a feed's items is shown on those" with scenarios {
+  with_tool(() => {
+    write_file("home", home)
+    plan = `
+      {
+        "queries": {
+          "auth": {"takes": 40},
+          "posts": {"after": ["auth"], "takes": 200},
+          "bids": {"after": ["auth"], "takes": 50, "error": "timed out"},
+          "banner": {"after": ["bids"], "takes": 10}
+        },
+        "/header/user": {"query": "auth"},
+        "/feed/*": {"query": "posts"},
+        "/sidebar/trending": {"ready": 120},
+        "/sidebar/ads": {"section": "optional"},
+        "/sidebar/ads/banner": {"query": "banner"}
+      }
+      `
+    write_file("plan", plan)
+    expected = """
+      whole response: usable at 240 ms
         auth 0-40 > posts 40-240 > /feed/0 and 2 more
       /header: usable at 40 ms
         auth 0-40 > /header/user
