@@ -1,14 +1,49 @@
 # Deferred Response Assembler
 
-`deferred` sends a JSON result in installments, with numbered placeholders for its slow parts. It also reads such a stream back, to show the result at any point, when each section became usable, and which part kept it waiting. Given the queries behind the parts, it traces each wait back to them.
+A page that's built from one JSON response has to wait for its slowest query, even if most of it was ready long before. Sending the response in installments lets each section of the page appear as soon as its own data has come.
 
-## Running it
-Build it, and encode the example result with its plan:
+`deferred` is a command that does this for a saved response, so that you can see what it would gain. You give it the response, which is called the *result*, and a *plan* that says when each part is ready. It writes a *stream* of chunks, in which a numbered placeholder stands for each slow part until that part is sent. It also reads such a stream back, to show the result at any moment, when each section became usable, and which part kept it waiting.
 
-    stet build -o tmp/deferred
-    tmp/deferred encode examples/home.json examples/home.plan.json > tmp/stream
+## A first example
+The result in [examples/home.json](examples/home.json) is a home page:
 
-Then read the stream back:
+    {
+      "header": {"logo": "Acme", "user": "Ada"},
+      "feed": ["Launch day", "Hiring", "Roadmap"],
+      "sidebar": {"trending": ["rockets"], "ads": {"banner": "Buy anvils"}}
+    }
+
+Its plan, [examples/home.plan.json](examples/home.plan.json), gives each slow part's time in milliseconds. The feed is sent an item at a time. The ads are optional, and their banner fails:
+
+    {
+      "/header/user": {"ready": 40},
+      "/feed": {"stream": true},
+      "/feed/0": {"ready": 80},
+      "/feed/1": {"ready": 240},
+      "/feed/2": {"ready": 100},
+      "/sidebar/trending": {"ready": 120},
+      "/sidebar/ads": {"section": "optional"},
+      "/sidebar/ads/banner": {"ready": 400, "error": "timed out"}
+    }
+
+From the top of this project, build the program and encode the result:
+
+    $ stet build -o tmp/deferred
+    $ tmp/deferred encode examples/home.json examples/home.plan.json > tmp/stream
+
+The stream's first chunk has all that's ready at once, and the later ones fill in its placeholders:
+
+    $ cat tmp/stream
+    {"at":0,"id":0,"value":{"header":{"$section":{"logo":"Acme","user":{"$wait":1}}},"feed":{"$section":{"$list":2}},"sidebar":{"$section":{"trending":{"$wait":3},"ads":{"$optional":{"banner":{"$wait":4}}}}}}}
+    {"at":40,"id":1,"value":"Ada"}
+    {"at":80,"id":2,"add":"Launch day"}
+    {"at":120,"id":3,"value":["rockets"]}
+    {"at":240,"id":2,"add":"Hiring"}
+    {"at":240,"id":2,"add":"Roadmap"}
+    {"at":240,"id":2,"end":true,"count":3}
+    {"at":400,"id":4,"error":"timed out"}
+
+The report shows when each section became usable, and why it took that long:
 
     $ tmp/deferred report tmp/stream
     section                  0 to 400 ms            status              why
@@ -18,16 +53,26 @@ Then read the stream back:
     /sidebar                 ......===============  usable at 120 ms    waited for /sidebar/trending (#3)
     /sidebar/ads (optional)  ....................x  replaced at 400 ms  /sidebar/ads/banner (#4) failed: timed out
 
+In its bars, `.` is waiting, `=` is usable and `x` is replaced. A section is usable once it has everything in it, apart from the optional sections inside it. So the header can be shown 200 ms before the feed, and the failed banner costs only the ads.
+
+You can also see what a reader would have at any moment:
+
     $ tmp/deferred assemble tmp/stream --at 100
     {"header":{"logo":"Acme","user":"Ada"},"feed":["Launch day",{"$more":2}],"sidebar":{"trending":{"$wait":3},"ads":{"banner":{"$wait":4}}}}
 
-Both commands read standard input if no file is named. They show the end of the stream, or the point given by `--at MS` or `--chunks N`. `assemble --pretty` indents its JSON.
-
-In a report's bars, `.` is waiting, `=` is usable and `x` is replaced. A section is usable once it has everything in it, apart from the optional sections inside it.
-
-In an assembled result, `{"$wait":3}` is a value that hasn't come, `{"$more":2}` is the rest of a list, and `{"$error":"…","part":"/…"}` is what a failure put in place of its section. Your own names are printed unchanged, so if your data has such names too, the report tells them apart.
+In an assembled result, `{"$wait":3}` is a value that hasn't come, `{"$more":2}` is the rest of a list, and `{"$error":"…","part":"/…"}` is what a failure put in place of its section. Your own names are printed unchanged, so if your data has such names too, only the report tells them apart.
 
 With no failures, the final result is the original, with its members in the same order and its numbers spelled the same. Only whitespace and the spelling of string escapes may differ.
+
+## Commands
+| Command | What it does |
+|-|-|
+| `encode RESULT PLAN` | It writes the result as a stream. |
+| `assemble [STREAM]` | It shows the result that a stream has built up. `--pretty` indents the JSON. |
+| `report [STREAM]` | It shows when each section became usable, and which part it waited for. |
+| `explain RESULT PLAN` | It traces each wait back to the queries behind it. |
+
+`assemble` and `report` read standard input if no file is named. They show the end of the stream, or the point given by `--at MS` or `--chunks N`. Every command reads its input whole before it prints anything, and `encode` doesn't pause between chunks.
 
 | Exit code | Meaning |
 |-|-|
@@ -39,7 +84,7 @@ With no failures, the final result is the original, with its members in the same
 | 141 | The output's pipe was closed, as by `head` |
 
 ## The plan
-A plan is a JSON object that names parts of the result by JSON Pointer, such as `/feed/0`, or `""` for all of it. See [examples/home.plan.json](examples/home.plan.json). A part that it doesn't name is ready at once.
+A plan is a JSON object that names parts of the result by JSON Pointer, such as `/feed/0`, or `""` for all of it. A part that it doesn't name is ready at once.
 
 | Field | Meaning |
 |-|-|
@@ -112,16 +157,7 @@ Before each query stands the one in its `after` that ended last (the first liste
 A query that its deadline cut short is shown as in `auth 0-40 > bids 40-300 failed > /ads`. One that was still waiting has no start, as in `auth 0-500 > bids failed at 300 > /ads`. Before it stands the one in its `after` that ends or fails last (the first listed, on a tie), with its real times, though they pass the deadline.
 
 ## The stream
-Each chunk is one line of JSON, with its time and the placeholder that it's for. Number 0 is the whole response. This is the example's stream:
-
-    {"at":0,"id":0,"value":{"header":{"$section":{"logo":"Acme","user":{"$wait":1}}},"feed":{"$section":{"$list":2}},"sidebar":{"$section":{"trending":{"$wait":3},"ads":{"$optional":{"banner":{"$wait":4}}}}}}}
-    {"at":40,"id":1,"value":"Ada"}
-    {"at":80,"id":2,"add":"Launch day"}
-    {"at":120,"id":3,"value":["rockets"]}
-    {"at":240,"id":2,"add":"Hiring"}
-    {"at":240,"id":2,"add":"Roadmap"}
-    {"at":240,"id":2,"end":true,"count":3}
-    {"at":400,"id":4,"error":"timed out"}
+Each chunk is one line of JSON, with its time and the placeholder that it's for. Number 0 is the whole response. The first example above shows a whole stream.
 
 - `{"$wait":N}` is settled by a `value` or an `error`. `{"$list":N}` takes any number of `add` chunks, and is settled by an `end` or an `error`.
 - An `end` has the `count` of its list's `add` chunks, even 0. A stream is refused, with the line's number, if a `count` differs from the additions that its list had, isn't a whole number of 0 or more, or is on any other chunk. An `end` with no `count` is read unchecked, so that older streams still open.
@@ -129,57 +165,49 @@ Each chunk is one line of JSON, with its time and the placeholder that it's for.
 - Times never go back. A placeholder stands in just one place, even if one query feeds several, and appears there before any chunk for it.
 
 ## Limits
-A stream from `encode` that has lost or repeated any one line never gets exit code 0. But it has no checksum, so lines that are swapped, altered or taken from another response may pass unnoticed.
+- A result may nest 1,000 levels deep, and a stream 5,000, counting its sections and placeholders.
+- A result, a plan and each chunk have to be under 1 GiB, and `encode` refuses a result that would need a longer chunk.
+- No time, whether given or added up, may pass 9,223,372,036,854,775,807 ms, but a `takes` that a deadline cuts short is never too late.
+- An object can't repeat a name, and a result that does is refused with that member's pointer, such as `/feed/1/title`. A name can't hold half a surrogate pair.
+- A stream has no checksum. A lost or repeated line is noticed, but lines that are swapped, altered or taken from another response may pass.
 
-A result may nest 1,000 levels deep, and a stream 5,000, counting its sections and placeholders. A result, a plan and each chunk have to be under 1 GiB, and `encode` refuses a result that would need a longer chunk. No time, whether given or added up, may pass 9,223,372,036,854,775,807 ms, but a `takes` that a deadline cuts short is never too late. An object can't repeat a name, and a result that does is refused with that member's pointer, such as `/feed/1/title`. A name can't hold half a surrogate pair. Input is read whole before anything is printed, and `encode` doesn't pause between chunks: a 64 MB result with a million slow parts takes about 4 seconds and up to 2 GB for each command. Memory follows the number of parts, so an 8 MB list of four million sections takes about as much. A report gives each section all of its reasons in full, and can be far larger than its stream if many sections share them. A section keeps no reason that isn't printed, so a failure among 20,000 missing parts inside 2,000 nested sections takes 42 MB to report. `explain` repeats chains in the same way. It takes about as long as `encode` and `report` together: a tenth of a second for a chain of 100,000 queries, and a second for a star over 300,000 items.
+### Time and memory
+Memory follows the number of parts more than the size of the input. `explain` takes about as long as `encode` and `report` together. These figures were measured by hand, and are only a guide:
+
+| Input | Command | Time | Memory |
+|-|-|-|-|
+| A 64 MB result with a million slow parts | `encode`, `assemble` or `report` | 2 to 3 s | 1.3 GB |
+| The same | `explain` | 5 s | 1.8 GB |
+| An 8 MB list of four million sections | `report` | 3 to 4 s | 2.3 GB |
+| A star over 300,000 items | `explain` | 1 s | 450 MB |
+| A chain of 100,000 queries | `explain` | 0.1 s | 60 MB |
+| A failure among 20,000 missing parts, inside 2,000 nested sections | `report` | 0.3 s | 42 MB |
+
+What's printed can be far larger than the input. A report gives each section all of its reasons in full, so a 10 KB error that replaces 20,000 sections gives 200 MB. `explain` repeats chains in the same way, so 5,000 queries in a chain that each feed a section give 210 MB. A long error can also be slow: one of 1 MB, on a list and its 300,000 items, may take `encode` 17 seconds.
 
 ## What's proved and what's tested
-The proofs begin once a result, a plan or a chunk has been parsed. They hold for every input, but they don't rule out a crash or a hang. Proved:
+`stet prove` checks the proofs, and `stet test --scripts` runs the tests. A proof holds for every input, but it doesn't rule out a crash or a hang. The proofs begin once a result, a plan or a chunk has been parsed, and those about times and streams speak only of plans that are accepted.
 
-**Taking in a stream** (src/assembly.stet, src/response.stet, src/stream.stet)
-- A chunk is accepted exactly when it's in order of time, suits a placeholder that's still open, has the right `count` if it has one, isn't too deep, and has only new placeholders in it, each once. So nothing is settled twice, and no placeholder contains itself, however indirectly. No chunk changes what arrived before it.
-- If a chunk isn't accepted, the whole stream is refused. So is one with a line that can't be parsed, unless that's taken for half a chunk.
-- Every accepted chunk ends up in its placeholder's place, with its own time. No failure is lost or invented.
-- A response's JSON has each of its parts in its place, with a marker for each that's missing or has failed.
+The table has a row for each of the rules that must always hold, numbered as in [NOTES.md](NOTES.md). Each file that it names is in src/.
 
-**Failures** (src/failures.stet)
-- A failure replaces the nearest optional section around it, or else the whole response, and everything else stays as it is. Of several, the first to arrive is shown.
+| Rule | What's proved | What's only tested |
+|-|-|-|
+| 1. Nothing is settled twice. | A chunk is accepted only for a placeholder that's still open, and changes nothing that arrived before it. If one isn't accepted, the whole stream is refused (assembly.stet, stream.stet). | Splitting the stream into lines. |
+| 2. A circular stream is refused. | An accepted chunk has only new placeholders in it, each once, so none contains itself, however indirectly (assembly.stet). | The circle that the refusal spells out. |
+| 3. A failure replaces the nearest optional section. | It replaces that section, or else the whole response, and everything else stays as it is. No failure is lost or invented (failures.stet, response.stet). | That `assemble` takes this step before it prints, and the marker's text. |
+| 4. The result comes back exactly. | Every chunk that `encode` makes is accepted, and together they settle every placeholder. With no failures, they assemble into the parsed result, with the same values and names in the same order (round_trip.stet). | That parsing keeps numbers and strings, and that a chunk reads back from its line. |
+| 5. No part is early or late. | Each part, or its failure, arrives as soon as it's ready, the part around it has arrived, and so have any streamed items ahead of it that aren't optional. Nothing inside a failing part arrives (round_trip.stet). | That the plan's pointers reach the right parts. |
+| 6. "Usable" and the blame are right. | A section is called usable at just those times when it has all that it needs and hasn't been replaced. Its wait is blamed on just the last parts that held it up, and a waiting section names just those that it lacks (timeline.stet). | The report's text and bars, the spelling of its pointers, and that reasons are listed once each, in document order. |
+| 7. Queries run in order. | A circle of queries is refused, and no query starts before all that it waits for have ended. Each starts, ends, fails or is skipped as described under Queries and Deadlines (schedule.stet). | Reading the queries from the plan. |
+| 8. Queries and stars are only shorthand. | Once a part's entries are found and ranked, each field comes from the highest that gives it. The part's time and error follow from those fields and its query (merging.stet, timing.stet). | Finding and ranking the entries, and so the rule as a whole. |
+| 9. A chain has no gap. | A chain begins at 0. Each query in it starts, or is skipped, just as the one before it ends or fails, unless its own deadline has already passed. The one before it is chosen as described under Explaining each wait (schedule.stet). | What `explain` prints: which query it finds for each part, that a chain keeps any 0 ms queries at its start, which parts share a line, and the wording. |
+| 10. No query runs past its deadline. | No query ends or starts after its deadline (schedule.stet). | Reading the deadlines from the plan. |
+| 11. Deadlines that are met change nothing. | They change no query's times or message (schedule.stet). | That the whole stream is then the same. |
+| 12. A lost or repeated line is noticed. | If any one chunk from `encode` is lost, or is repeated anywhere, a chunk is refused or a placeholder is left unsettled (round_trip.stet). | The same for lines of text, and the exit code. |
+| 13. An `end` needs no `count`. | An `end` is accepted with no `count` just as it is with the right one (assembly.stet). | That the result and the report are then the same. |
 
-**Sections** (src/timeline.stet, with its terms defined in src/usability.stet)
-- Every section that has arrived is listed, in document order.
-- A section is called usable at just those times when it has arrived with all of its content outside optional sections, and no failure has replaced it or something around it.
-- Once a section is usable, its wait is blamed on the last to arrive of the parts that it needed. A part isn't blamed if it came at the same moment as the part around it, or just as the item ahead of it was added to a streamed list.
-- A section that became usable after a wait always has a part to blame. One that's still waiting names just the parts that it lacks.
+Some more is proved about reading a stream. A chunk is accepted exactly when it keeps the rules under The stream and isn't too deep. A line that can't be parsed refuses the stream, unless it's taken for half a chunk. Every accepted chunk ends up in its placeholder's place, and every section that has arrived is listed, in document order. That a line is short enough to be read back is checked each time that one is written.
 
-**From a result to chunks and back** (src/round_trip.stet, with its terms defined in src/outline.stet)
-- Every chunk that `encode` makes is accepted, even for the deepest result, and together they settle every placeholder. Each streamed list ends with its number of items.
-- If any one of those chunks is lost, or is repeated anywhere, then a chunk is refused or a placeholder is left unsettled.
-- Each part, or its failure, arrives as soon as it's ready and the part around it has arrived. An item of a streamed list also waits for the items ahead of it, except optional ones. Nothing inside a failing part arrives.
-- With no failures, the assembled JSON is the parsed result's, with the same values and names in the same order.
+Everything else is only tested. That includes which plans are accepted, stopping at `--at` or `--chunks`, noticing that a stream is cut short, the exit codes, the reasons for refusals, and how the commands put the proved steps together.
 
-**Queries** (src/schedule.stet, src/plan.stet)
-- Queries that wait for each other in a circle, however indirectly, are refused, and no query starts before all that it waits for have ended.
-- Each query starts, and ends or fails, at the times given under Queries and Deadlines above.
-- No query runs past its deadline, or starts after it. Its failure may be sent later, since a part still waits for the part around it and the streamed items ahead of it.
-- If every query would meet its deadline anyway, the deadlines change no query's times or message.
-- A query's chain begins at 0, ends with that query and has no gap. Each query in it starts, or is skipped, just as the one before it ends or fails, unless it has already failed at its own deadline. The one before it is chosen as described under Explaining each wait, so no slower query is hidden, except behind the failure that a skipped query took.
-- Once the entries that reach a part have been found and ranked, each field comes from the highest that gives it. The part's time and error then follow from those fields and its query, as the plan's table above says.
-
-That a line is short enough to be read back is checked each time that one is written.
-
-Only tested:
-- Writing a chunk as a line and parsing it again, and refusing a `count` that's malformed or on the wrong chunk. The round trip is proved for the chunks, and not for the bytes between them.
-- That parsing a result keeps its numbers and strings, and that a plan's pointers and the default for top-level sections reach the right parts.
-- That a good plan is accepted. The proofs about times and streams speak only of plans that are.
-- That a plan with queries and stars gives the same stream as one that spells out each part's time and error. Reading the queries and their deadlines isn't proved, and nor is finding and ranking the entries that reach each part.
-- That deadlines which are all met leave the whole stream as it was. The proof stops at the queries' outcomes, and at timing each part from those.
-- Which entries that reach no part are accepted, and that they do nothing.
-- What `explain` prints: which query it finds for each part, whether it calls a query `skipped` or `failed at` its deadline, that a chain keeps any 0 ms queries at its start, which parts share a line, and the wording.
-- Splitting a stream into lines, stopping at `--at` or `--chunks`, noticing that it's cut short, telling half a chunk from a malformed one, and the exit codes.
-- That the commands put the proved steps together, as when `assemble` replaces the failed sections before it prints.
-- That the pointer which names a section, or a part that's blamed, is spelled right.
-- That `encode` sends failures that tie in document order, and that a section's reasons are listed once each and in that order.
-- That sections keep no more reasons than the report prints. Memory itself is only measured by hand.
-- The report's text and bars, the text of the markers for what's missing or has failed, `--pretty`, and the reason that's given for a refusal.
-
-The tests compare 1,000 random pages with one separate model, and 600 random streams that other senders might write with another, at points all along the stream. A third writes out and explains 2,000 random plans with queries and stars, with and without deadlines, and judges each again with an entry that may reach nothing. The tests also lose and repeat each line of 300 random streams, cut good and damaged chunks at every byte, and run wide and deep inputs, long chains of queries and the longest chunk through the built program.
+The tests compare the program with three separate models, on 1,000 random pages, 600 random streams that other senders might write, and 2,000 random plans with queries, stars and deadlines. They also lose and repeat each line of 300 streams, and cut good and damaged chunks at every byte. Those in src/commands/ run whole commands, and the scripts in test/ run the widest, deepest and longest inputs through the built program.
